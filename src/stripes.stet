@@ -1,0 +1,75 @@
+// The pattern that the picture and the overlay share. Columns of dots are counted from the card's
+// left edge, and frames from 0.
+import ./units { Dots, Dpi, Length }
+
+// It takes two frames to move, and each needs at least a dot.
+pub type FrameCount = Int where 2 <= it <= 400_000
+
+// The dots from `start` up to, but not including, `end`.
+pub data Span { start: Int, end: Int }
+
+pub fn Span.size(self) -> Int { @end - @start }
+
+// Strips that are `strip` dots wide, dealt to `frames` frames in turn.
+pub data Stripes { strip: Dots, frames: FrameCount }
+
+// The distance after which the pattern repeats.
+pub fn Stripes.pitch(self) -> Int { @strip * @frames }
+
+// Returns the frame that a column of the picture belongs to.
+pub fn Stripes.frame_at(self, column: Size) -> Size {
+  claim result < @frames
+
+  column / @strip % @frames
+}
+
+// Returns one of the overlay's bars. Each has a slit to its left.
+pub fn Stripes.bar(self, index: Size) -> Span {
+  // Neither the slit nor the bar is finer than a strip.
+  claim result.start - index * @pitch() == @strip
+  claim result.end == (index + 1) * @pitch() and result.end - result.start >= @strip
+
+  Span { start: index * @pitch() + @strip, end: (index + 1) * @pitch() }
+}
+
+// Every dot of a strip belongs to the same frame, and the strips go to the frames in turn.
+pub proof fn strips_repeat_in_order(stripes: Stripes, round: Size, frame: Size, column: Size) {
+  require frame < stripes.frames
+  require 0 <= column - (round * stripes.frames + frame) * stripes.strip < stripes.strip
+  claim stripes.frame_at(column) == frame
+}
+
+// With the overlay moved right by `steps` strips, a column is clear of the bar in its round of the
+// pattern exactly if it belongs to the frame that's `steps` further on.
+pub proof fn overlay_shows_one_frame(stripes: Stripes, steps: Size, round: Size, column: Size) {
+  require 0 <= column - steps * stripes.strip - round * stripes.pitch() < stripes.pitch()
+  claim (column - steps * stripes.strip < stripes.bar(round).start)
+    == (stripes.frame_at(column) == steps % stripes.frames)
+}
+
+// Returns the patterns that are worth trying, from the widest strips to the finest. They all have
+// as many of the `given` frames as fit in `max_pitch` dots. There are none if two don't fit.
+pub fn candidates(given: FrameCount, line: Length, dpi: Dpi, max_pitch: Dots) -> List<Stripes> {
+  claim result.is_empty() == (2 * line.dots_to_cover(dpi) > max_pitch)
+
+  // No strip is finer than the printer's line. An inch is 25,400 microns.
+  claim every stripes in result { stripes.strip * 25_400 >= line.microns * dpi }
+  claim every stripes in result { stripes.strip * stripes.frames <= max_pitch }
+
+  // A frame is left out only if even the finest strips leave no room for it.
+  claim every stripes in result {
+    stripes.frames == given
+      or (stripes.frames < given and (stripes.frames + 1) * line.dots_to_cover(dpi) > max_pitch)
+  }
+
+  finest = line.dots_to_cover(dpi)
+  frames = FrameCount.of(min(given, max_pitch / finest)) else return []
+  var found = List<Stripes>(), strip = max_pitch / frames
+  while strip > finest {
+    found.push(Stripes { strip, frames })
+    strip -= max(strip / 8, 1)  // Widths that are closer than an eighth look much the same.
+  }
+
+  found.push(Stripes { strip: finest, frames })
+  found
+}

@@ -1,0 +1,19 @@
+const six_dots = Length { microns: 254 }
+
+test "strips go to the frames in turn" {
+  stripes = Stripes { strip: 2, frames: 3 }
+  expect List.filled_by(8, column => stripes.frame_at(column)) == [0, 0, 1, 1, 2, 2, 0, 0]
+  expect stripes.bar(1) == Span { start: 8, end: 12 }
+}
+
+test "the candidates run from the widest strips that fit to the printer's line" {
+  expect candidates(4, six_dots, 600, 35).map(found => found.strip) == [8, 7, 6]
+  expect candidates(4, six_dots, 600, 24) == [Stripes { strip: 6, frames: 4 }]
+}
+
+test "frames give way before the printer's line does" {
+  expect candidates(4, six_dots, 600, 23)
+    == [Stripes { strip: 7, frames: 3 }, Stripes { strip: 6, frames: 3 }]
+  expect candidates(4, six_dots, 600, 12) == [Stripes { strip: 6, frames: 2 }]
+  expect candidates(4, six_dots, 600, 11).is_empty()
+}

@@ -1,0 +1,64 @@
+// Lengths as the card maker gives them, and as the printer's dots. All of it is exact arithmetic,
+// so that rounding can't make a strip a dot too fine.
+
+const microns_per_inch = 25_400
+
+// These two ranges are far beyond any card or printer, and keep all later arithmetic in an Int.
+pub type Microns = Int where 1 <= it <= 1_000_000
+pub type Dpi = Int where 1 <= it <= 10_000
+
+// A length on the printer's grid. A meter at the highest resolution fits.
+pub type Dots = Int where 1 <= it <= 400_000
+
+// A card's size on the printer's grid.
+pub data Card { width: Dots, height: Dots }
+
+pub data Length { microns: Microns }
+pub data CardSize { width: Length, height: Length }
+
+type Millimeters = Decimal(3)
+
+pub Length is Shown {
+  fn text(self) -> Text { Millimeters.units(@microns).text().without_trailing_zeros() }
+}
+
+pub Length is FromText {
+  misfit = "must be from 0.001 to 1000 millimeters, with at most three decimal places"
+
+  fn read(text: Str) -> Length? {
+    millimeters = try Millimeters.read(text.trim_suffix("mm"))
+    Length { microns: try Microns.of(millimeters.units) }
+  }
+}
+
+pub CardSize is Shown {
+  fn text(self) -> Text { "{@width}x{@height}" }
+}
+
+pub CardSize is FromText {
+  misfit = "must be a width and a height of up to 1000 millimeters, such as 105x148"
+
+  fn read(text: Str) -> CardSize? {
+    (width, height) = text.cut('x')
+    CardSize { width: try Length.read(width), height: try Length.read(try height) }
+  }
+}
+
+// Returns the fewest whole dots that are at least this long.
+pub fn Length.dots_to_cover(self, dpi: Dpi) -> Dots {
+  claim (result - 1) * 25_400 < @microns * dpi <= result * 25_400
+
+  (@microns * dpi).ceil_div(microns_per_inch)
+}
+
+// Returns the most whole dots that fit in this length.
+pub fn Length.dots_within(self, dpi: Dpi) -> Size {
+  claim result * 25_400 <= @microns * dpi < (result + 1) * 25_400
+
+  @microns * dpi / microns_per_inch
+}
+
+// Writes a number of dots in millimeters, rounded to `places`.
+pub fn millimeters(dots: Int, dpi: Dpi, places: Int) -> Text {
+  (F64(dots) * 25.4 / F64(dpi)).to_fixed(places).without_trailing_zeros()
+}

@@ -1,0 +1,17 @@
+test "lengths are read exactly, in millimeters" {
+  expect Length.read(each("0.25", "0.250mm")) == Length { microns: 250 }
+  expect Length.read(each("", "0", "-1", "1000.001", "0.0001", "1in")) is none
+}
+
+test "a card's size is a width and a height" {
+  size = CardSize.read("105x148.5mm") else panic("that's a size")
+  expect "{size}" == "105x148.5"
+  expect CardSize.read(each("105", "105x", "0x10", "1x2x3")) is none
+}
+
+test "a line of exactly six dots takes six, and a micron more takes seven" {
+  expect Length { microns: 254 }.dots_to_cover(600) == 6
+  expect Length { microns: 255 }.dots_to_cover(600) == 7
+  expect Length { microns: 253 }.dots_within(600) == 5
+  expect millimeters(6, 600, 6) == "0.254"
+}
