@@ -1,0 +1,101 @@
+// Pictures on the printer's grid. A card has millions of dots but few changes of color, so each
+// column is kept as runs.
+import ./stripes { Stripes }
+import ./units { Card }
+
+// Red, green and blue, as in 0xrrggbb.
+pub type Color = u32
+
+pub const paper: Color = 0xffffff
+pub const black: Color = 0
+
+// The dots from `start` up to, but not including, `end`.
+pub data Run { start: Int, end: Int, color: Color }
+
+// A column or a row. Its runs cover it in order, and neighboring runs have different colors.
+pub type Line { pub readonly runs: List<Run> }
+
+pub fn Line.blank(size: Int) -> Line {
+  var line = Line { runs: [] }
+  line.extend_to(size, paper)
+  line
+}
+
+pub fn Line.size(self) -> Int { @runs.last()?.end else 0 }
+
+// Adds dots of one color, if the line doesn't reach `end` yet.
+pub fn Line.extend_to(edit self, end: Int, color: Color) {
+  start = @size()
+  if end <= start { return }
+  if edit @runs.last() is some(last) and last.color == color {
+    last.end = end
+    return
+  }
+
+  @runs.push(Run { start, end, color })
+}
+
+// Paints over part of the line.
+pub fn Line.paint(edit self, stroke: Run) {
+  require 0 <= stroke.start < stroke.end <= @size()
+
+  beneath = replace(edit @runs, [])
+  for run in beneath { @extend_to(min(run.end, stroke.start), run.color) }
+  @extend_to(stroke.end, stroke.color)
+  for run in beneath { @extend_to(run.end, run.color) }
+}
+
+// Visits each stretch where two lines differ, as a run of the first, with the second's color there.
+fn for_each_change(first: Line, second: Line, visit: fn(Run, Color)) {
+  require first.size() == second.size()
+
+  var first_at = 0, second_at = 0
+  while first_at < first.runs.size {
+    a = first.runs[first_at]
+    b = second.runs[second_at]
+    end = min(a.end, b.end)
+    if a.color != b.color {
+      visit(Run { start: max(a.start, b.start), end, color: a.color }, b.color)
+    }
+
+    if a.end == end { first_at += 1 }
+    if b.end == end { second_at += 1 }
+  }
+}
+
+pub data Raster { columns: List<Line> }
+
+pub fn Raster.blank(card: Card) -> Raster {
+  Raster { columns: List.filled(card.width, Line.blank(card.height)) }
+}
+
+fn color_distance(a: Color, b: Color) -> Int {
+  [0, 8, 16].sum(shift => (Int((a >> shift) & 0xff) - Int((b >> shift) & 0xff)).abs())
+}
+
+// How unlike two pictures are: the differences in red, green and blue, added up over every dot.
+pub fn difference(first: Raster, second: Raster) -> Size {
+  require first.columns.size == second.columns.size
+
+  var total = 0
+  for x, column in first.columns {
+    for_each_change(column, second.columns[x], (run, other) => {
+      total += (run.end - run.start) * color_distance(run.color, other)
+    })
+  }
+
+  total
+}
+
+// Clips each frame to its own strips, and puts them together. The picture stops at the last whole
+// strip, since part of one could be too fine to print.
+pub fn interleave(frames: [Raster], stripes: Stripes, card: Card) -> Raster {
+  require frames.size == stripes.frames
+  require frames.all(frame => frame.columns.size == card.width)
+  claim result.columns.size % stripes.strip == 0
+  claim 0 <= card.width - result.columns.size < stripes.strip
+  claim every x, column in result.columns { column == frames[stripes.frame_at(x)].columns[x] }
+
+  width = card.width / stripes.strip * stripes.strip
+  Raster { columns: List.filled_by(width, x => frames[stripes.frame_at(x)].columns[x]) }
+}

@@ -1,0 +1,38 @@
+// Small pictures for tests, written with a character for each dot.
+import ./raster { Color, Line, Raster }
+
+pub table Ink | mark: u8 | color: Color {
+  white       | '.'      | 0xffffff
+  black       | '#'      | 0
+  red         | 'r'      | 0xff0000
+}
+
+pub fn from_rows(rows: [Text]) -> Raster {
+  columns = List.filled_by(rows[0].size, x => {
+    var column = Line.blank(0)
+    for y, row in rows {
+      ink = Ink.all.first_where(found => found.mark == row[x]) else panic("unknown mark")
+      column.extend_to(y + 1, ink.color)
+    }
+
+    column
+  })
+
+  Raster { columns }
+}
+
+pub fn dots(line: Line) -> List<Color> {
+  line.runs.flat_map(run => List.filled(run.end - run.start, run.color))
+}
+
+pub fn to_rows(picture: Raster) -> List<Text> {
+  var rows: List<Text> = List.filled(picture.columns[0].size(), "")
+  for column in picture.columns {
+    for y, color in dots(column) {
+      ink = Ink.all.first_where(found => found.color == color) else panic("unknown color")
+      rows[y].push_char(Char(ink.mark))
+    }
+  }
+
+  rows
+}
