@@ -1,0 +1,79 @@
+// Filled shapes, and the dots that they cover. Coordinates are in dots from the card's top left
+// corner, and a dot is covered if its center is.
+import vectors
+import ./raster { Color, Raster, Run }
+import ./stripes { Span }
+import ./units { Card }
+
+pub type Point = vectors.Vec2<F64>
+
+// A closed polygon.
+pub type Outline = List<Point>
+
+pub type FillRule = nonzero | evenodd
+
+pub data Shape { outlines: List<Outline>, color: Color, rule: FillRule }
+
+// A rectangle of dots.
+pub data Area { across: Span, down: Span }
+
+// Later shapes cover earlier ones. Only what's on the `page`, which lies within the card, shows.
+pub data Drawing { page: Area, shapes: List<Shape> }
+
+// Where an edge crosses the middle of a column. `y` is the first dot below it, and `turn` is 1 for
+// an edge that heads right, or else -1.
+data Crossing { x: Int, y: Int, turn: Int }
+
+// Returns the first dot whose center is at or past a coordinate, clipped to the page.
+fn first_dot(coordinate: F64, page: Span) -> Int {
+  (coordinate - 0.5).ceil().to_int_clamped(page.start, page.end)
+}
+
+// Returns the crossings column by column, from the top down.
+fn crossings(outlines: [Outline], page: Area) -> List<Crossing> {
+  var found = List<Crossing>()
+  for outline in outlines {
+    for at, from in outline {
+      to = outline[(at + 1) % outline.size]
+
+      // Always working from the left end makes shapes that share an edge round it the same way.
+      (left, right, turn) = if from.x < to.x { (from, to, 1) } else { (to, from, -1) }
+      for x in first_dot(left.x, page.across)..first_dot(right.x, page.across) {
+        y = left.y + (F64(x) + 0.5 - left.x) * (right.y - left.y) / (right.x - left.x)
+        found.push(Crossing { x, y: first_dot(y, page.down), turn })
+      }
+    }
+  }
+
+  found.sort_by(crossing => (crossing.x, crossing.y))
+  found
+}
+
+fn FillRule.is_inside(self, winding: Int) -> Bool {
+  match self {
+    :nonzero => winding != 0
+    :evenodd => winding % 2 != 0
+  }
+}
+
+// Visits each run of dots that the shape covers, with its column.
+fn Shape.for_each_run(self, page: Area, visit: fn(Int, Run)) {
+  // Outlines are closed, so the winding is back to 0 at the foot of each column.
+  var winding = 0, start = 0
+  for crossing in crossings(@outlines, page) {
+    if not @rule.is_inside(winding) { start = crossing.y }
+    winding += crossing.turn
+    if not @rule.is_inside(winding) and start < crossing.y {
+      visit(crossing.x, Run { start, end: crossing.y, color: @color })
+    }
+  }
+}
+
+pub fn Drawing.render(self, card: Card) -> Raster {
+  var picture = Raster.blank(card)
+  for shape in @shapes {
+    shape.for_each_run(@page, (x, run) => picture.columns[x].paint(run))
+  }
+
+  picture
+}
