@@ -29,6 +29,15 @@ fn first_dot(coordinate: F64, page: Span) -> Int {
   (coordinate - 0.5).ceil().to_int_clamped(page.start, page.end)
 }
 
+// Returns the card's dots that lie between two corners.
+pub fn Area.between(top_left: Point, bottom_right: Point, card: Card) -> Area {
+  (across, down) = (Span { start: 0, end: card.width }, Span { start: 0, end: card.height })
+  Area {
+    across: Span { start: first_dot(top_left.x, across), end: first_dot(bottom_right.x, across) },
+    down: Span { start: first_dot(top_left.y, down), end: first_dot(bottom_right.y, down) },
+  }
+}
+
 // Returns the crossings column by column, from the top down.
 fn crossings(outlines: [Outline], page: Area) -> List<Crossing> {
   var found = List<Crossing>()

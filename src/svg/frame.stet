@@ -1,0 +1,233 @@
+// Reads a frame from an SVG file. Whatever would show in the file but isn't a shape with a solid
+// fill is refused, so that nothing goes missing from the card unnoticed.
+import colors
+import scan
+import vectors { vec2 }
+import /src/drawing { Area, Drawing, FillRule, Point, Shape }
+import /src/pen { Arc, Pen, TooFarOut, Transform }
+import /src/raster { Color }
+import /src/units { Card }
+import ./geometry { Refused }
+import ./tags { Tag }
+
+type Properties = Map<Text, Text>
+
+// The properties that pass from a group to its shapes, with their first values.
+const initial_paint: Properties = Map.of_pairs([
+  ("fill", "black"),
+  ("fill-rule", "nonzero"),
+  ("fill-opacity", "1"),
+  ("stroke", "none"),
+  ("stroke-width", "1"),
+  ("visibility", "visible"),
+])
+
+const effects: List<Text> = [
+  "clip-path", "mask", "filter", "marker", "marker-start", "marker-mid", "marker-end",
+  "transform-origin", "mix-blend-mode",
+]
+
+// Elements that draw nothing unless another refers to them.
+const definitions: List<Text> = [
+  "defs", "title", "desc", "metadata", "symbol", "clipPath", "mask", "marker", "filter", "pattern",
+  "linearGradient", "radialGradient",
+]
+
+// What an element hands down to those inside it.
+data Context { to_card: Transform, paint: Properties }
+
+fn Context.get(self, name: Str) -> Text {
+  @paint.get(name) else panic("every property that's read has an initial value")
+}
+
+// Returns a tag's attributes, as overridden by its style.
+fn properties_of(tag: Tag) -> Properties {
+  var found = copy tag.attributes
+  style = tag.attributes.get("style") else return found
+  for declaration in style.split(';') {
+    if declaration.cut(':') is (name, some(value)) { found[name.trim()] = value.trim() }
+  }
+
+  found
+}
+
+// Returns the context inside a tag, or none if nothing in there is drawn.
+fn Context.enter(self, tag: Tag) -> Context? {
+  own = properties_of(tag)
+  is_editor_data = tag.name.has(':') and not tag.name.starts_with("svg:")
+  if is_editor_data or definitions.has(tag.name) or own.get("display") == "none" { return none }
+
+  var inner = copy self
+  for name, value in own {
+    if (effects.has(name) and value is not "none" | "normal")
+        or (name == "opacity" and value.to_float() != 1.0) {
+      fail Refused { message: "{name} isn't supported, so flatten it into plain shapes" }
+    }
+
+    if name == "transform" {
+      inner.to_card = @to_card.after(geometry.parse_transform(value))
+    }
+
+    if @paint.has(name) and value != "inherit" { inner.paint[name] = value }
+  }
+
+  inner
+}
+
+// Returns the color of a shape in this context, or none if it can't be seen.
+fn Context.fill(self) -> Color? {
+  if @get("visibility") is "hidden" | "collapse" { return none }
+  if @get("stroke") != "none" and @get("stroke-width").trim_suffix("px").to_float() != 0.0 {
+    fail Refused { message: "strokes aren't supported, so convert them to filled paths" }
+  }
+
+  fill = @get("fill")
+  if fill is "none" | "transparent" { return none }
+  color = colors.parse(fill) else fail Refused { message: "the fill '{fill}' isn't a plain color" }
+  if color.alpha() < 255 or @get("fill-opacity").to_float() != 1.0 {
+    fail Refused { message: "a fill has to be fully opaque" }
+  }
+
+  color.rgba >> 8
+}
+
+// Returns an attribute's length in the drawing's units. A percentage is a share of `whole`.
+fn length(tag: Tag, name: Str, whole: F64) -> F64? {
+  text = try tag.attributes.get(name)
+  units = [
+    ("", 1.0),
+    ("px", 1.0),
+    ("%", whole / 100.0),
+    ("in", 96.0),
+    ("pt", 96.0 / 72.0),
+    ("mm", 96.0 / 25.4),
+    ("cm", 96.0 / 2.54),
+  ]
+  for (unit, size) in units {
+    if text.strip_suffix(unit)?.to_float() is some(number) { return number * size }
+  }
+
+  fail Refused { message: "{name} should be a length, and is '{text}'" }
+}
+
+// Reads two attributes as a point, with 0 for one that's missing. `view` is the drawing's size.
+fn pair(tag: Tag, x: Str, y: Str, view: Point) -> Point {
+  vec2(length(tag, x, view.x) else 0.0, length(tag, y, view.y) else 0.0)
+}
+
+// If only one of rx and ry is given, it stands for both.
+fn radii(tag: Tag, view: Point) -> Point {
+  (x, y) = (length(tag, "rx", view.x), length(tag, "ry", view.y))
+  vec2(x else y else 0.0, y else x else 0.0)
+}
+
+fn draw_rounded_box(edit pen: Pen, corner: Point, size: Point, rounding: Point) {
+  if [size.x, size.y, rounding.x, rounding.y].any(number => number < 0.0) {
+    fail Refused { message: "a size can't be negative" }
+  }
+
+  arc = Arc { radii: rounding.min(size * 0.5) }
+  (across, down) = (vec2(arc.radii.x, 0.0), vec2(0.0, arc.radii.y))
+  straight = size - arc.radii * 2.0
+  pen.move_to(corner + across)
+  for (side, bend) in [
+    (vec2(straight.x, 0.0), across + down),
+    (vec2(0.0, straight.y), down - across),
+    (vec2(-straight.x, 0.0), (across + down) * -1.0),
+    (vec2(0.0, -straight.y), across - down),
+  ] {
+    pen.line_to(pen.position + side)
+    pen.arc_to(arc, pen.position + bend)
+  }
+}
+
+fn draw_ellipse(edit pen: Pen, center: Point, reach: Point) {
+  draw_rounded_box(edit pen, center - reach, reach * 2.0, reach)
+}
+
+// Returns the shape that a tag draws, if it draws one.
+fn shape_of(tag: Tag, context: Context, view: Point) -> Shape? {
+  var pen = Pen(context.to_card)
+  match tag.name {
+    "g" | "a" => return none
+    "svg" if tag.depth == 0 => return none
+    "path" => geometry.draw_path(edit pen, try tag.attributes.get("d"))
+    "polygon" | "polyline" => geometry.draw_path(edit pen, "M{try tag.attributes.get("points")}")
+    "rect" => {
+      size = pair(tag, "width", "height", view)
+      draw_rounded_box(edit pen, pair(tag, "x", "y", view), size, radii(tag, view))
+    }
+    "circle" => {
+      radius = try length(tag, "r", (view.length_squared() / 2.0).sqrt())
+      draw_ellipse(edit pen, pair(tag, "cx", "cy", view), vec2(radius, radius))
+    }
+    "ellipse" => draw_ellipse(edit pen, pair(tag, "cx", "cy", view), radii(tag, view))
+    else => fail Refused { message: "<{tag.name}> isn't supported, so convert it to filled paths" }
+  }
+
+  color = try context.fill()
+  rule = FillRule.from_name(context.get("fill-rule"))
+    else fail Refused { message: "fill-rule should be nonzero or evenodd" }
+  Shape { outlines: pen.finish(), color, rule }
+}
+
+// Returns the corner and size of the drawing's page, in its own units.
+fn view_box(root: Tag) -> (Point, Point) {
+  (corner, size) = if root.attributes.get("viewBox") is some(text) {
+    [x, y, width, height] = geometry.parse_numbers(text)
+      else fail Refused { message: "a viewBox has four numbers" }
+    (vec2(x, y), vec2(width, height))
+  } else {
+    (vec2(0.0, 0.0), pair(root, "width", "height", vec2(0.0, 0.0)))
+  }
+
+  if not (size.is_finite() and size.x > 0.0 and size.y > 0.0) {
+    fail Refused { message: "the drawing needs a viewBox, or a width and a height, above 0" }
+  }
+
+  (corner, size)
+}
+
+// Runs `read`, and gives its failure the tag's place in the file.
+fn at_tag<T>(text: Str, tag: Tag, read: fn() -> T fails Refused | TooFarOut) -> T {
+  read() catch e {
+    message: Text = match e {
+      Refused(refused) => refused.message
+      TooFarOut(_) => "a number is too large or too small to draw"
+    }
+
+    fail scan.new(text).error_at(tag.offset, message)
+  }
+}
+
+// Reads a drawing, and makes its page as large as fits on the card, centered.
+pub fn parse(text: Str, card: Card) -> Drawing {
+  all = tags.parse(text)
+  if all.first()?.name != "svg" { fail scan.new(text).error("this isn't an SVG file") }
+
+  (corner, view) = at_tag(text, all[0], () => view_box(all[0]))
+  room = vec2(F64(card.width), F64(card.height))
+  scale = min(room.x / view.x, room.y / view.y)
+  margin = (room - view * scale) * 0.5
+  to_card = Transform { ..Transform.scaling(scale, scale), origin: margin - corner * scale }
+
+  var contexts: List<Context?> = [Context { to_card, paint: initial_paint }], shapes = List<Shape>()
+  for tag in all {
+    at_tag(text, tag, () => {
+      // A style sheet applies even from inside <defs>.
+      if tag.name == "style" {
+        fail Refused { message: "style sheets aren't supported, so save styles as attributes" }
+      }
+
+      contexts.truncate(tag.depth + 1)
+      inner = contexts[tag.depth]?.enter(tag)
+      if inner is some(context) and shape_of(tag, context, view) is some(shape) {
+        shapes.push(shape)
+      }
+
+      contexts.push(inner)
+    })
+  }
+
+  Drawing { page: Area.between(margin, room - margin, card), shapes }
+}

@@ -1,0 +1,82 @@
+import /src/sketches { to_rows }
+
+const card = Card { width: 6, height: 4 }
+
+fn rows_of_file(text: Str) -> List<Text> { to_rows(parse(text, card).render(card)) }
+
+fn rows_of(body: Str) -> List<Text> { rows_of_file("<svg viewBox='0 0 6 4'>\n{body}</svg>") }
+
+test "each kind of shape is drawn" {
+  expect rows_of("<rect x='1' width='50%' height='2px'/>")
+    == [".###..", ".###..", "......", "......"]
+  expect rows_of("<circle cx='2' cy='2' r='2'/>") == [".##...", "####..", "####..", ".##..."]
+  expect rows_of(
+    each("<ellipse cx='3' cy='2' rx='3' ry='2'/>", "<rect width='6' height='4' ry='9'/>")
+  ) == [".####.", "######", "######", ".####."]
+  expect rows_of(each("<polygon points='0,0 6,4 0,4'/>", "<path d='M0 0l6 4H0'/>"))
+    == ["#.....", "##....", "####..", "#####."]
+}
+
+test "groups hand down their fill and transform, and a style beats an attribute" {
+  body = """
+    <g fill="red" transform="translate(2)">
+      <rect width="1" height="1" transform="scale(2 1)"/>
+      <rect x="3" width="1" height="1" fill="red" style="stroke: none; fill: #000"/>
+    </g>
+    <rect width="1" height="1"/>
+    """
+  expect rows_of(body)[0] == "#.rr.#"
+}
+
+test "the page is fitted and centered, and what's off it is left out" {
+  page = each("viewBox='10 10 50 50'", "width='1in' height='25.4mm'")
+  expect rows_of_file("<svg {page}><rect x='-99' width='999' height='999'/></svg>")[3] == ".####."
+}
+
+test "what the file doesn't show isn't drawn" {
+  body = each(
+    "<defs><rect width='6' height='4'/></defs>",
+    "<g style='display:none'><text>sketch</text></g>",
+    "<rect width='6' height='4' fill='none'/>",
+    "<g visibility='hidden'><rect width='6' height='4'/></g>",
+    "<sodipodi:namedview/><title>Coil</title>",
+  )
+  expect rows_of(body).all(row => row == "......")
+}
+
+test "what can't be drawn is refused, with its line" {
+  body = each(
+    "<text>Hello</text>",
+    "<use href='#a'/>",
+    "<svg/>",
+    "<g stroke='red'><path d='M0 0H5' fill='none'/></g>",
+    "<circle r='1' fill='url(#fade)'/>",
+    "<circle r='1' fill='#0008'/>",
+    "<circle r='1' fill-opacity='.5'/>",
+    "<g opacity='.5'/>",
+    "<g clip-path='url(#a)'/>",
+    "<defs><style/></defs>",
+    "<circle r='-1'/>",
+    "<circle r='big'/>",
+    "<circle r='1e300'/>",
+  )
+  expect rows_of(body) fails scan.ParseError { line: 2, .. }
+}
+
+test "a file needs to be an SVG with a size" {
+  text = each("", "<html/>", "<svg/>", "<svg viewBox='0 0 0 1'/>", "<svg viewBox='1 1'/>")
+  expect rows_of_file(text) fails scan.ParseError { .. }
+}
+
+test "no number makes drawing panic" (a: F64, b: F64, c: F64) {
+  view = each("0 0 6 4", "{a} 0 {b} {c}")
+  shape =
+    each("<path d='M{a} 1A{b} {c} {a} 1 0 2 {b}'/>", "<rect width='{a}' height='{b}' rx='{c}'/>")
+  _ = rows_of_file("<svg viewBox='{view}'>{shape}</svg>") catch scan.ParseError(_) { return }
+}
+
+test "a damaged file is drawn or refused" (position: u16, new_byte: u8) {
+  var bytes = copy `<svg viewBox="0 0 6 4"><g transform="rotate(9)"><path d="M0 0a2 2 0 103 3z"/></g></svg>`.bytes
+  bytes[Int(position) % bytes.size] = new_byte
+  _ = rows_of_file(bytes.utf8_lossy()) catch scan.ParseError(_) { return }
+}
