@@ -1,0 +1,68 @@
+// Writes the SVG files. Their unit is the printer's dot, so every edge is a whole number. They hold
+// nothing of the input but numbers, so there's nothing to escape.
+import ./design { Design }
+import ./raster { Color, Raster }
+import ./units
+
+fn rectangle(x: Int, y: Int, width: Int, height: Int) -> Text {
+  "M{x} {y}h{width}v{height}h-{width}z"
+}
+
+fn filled_path(color: Color, path: Str) -> Text { "<path fill=\"#{color.hex(6)}\" d=\"{path}\"/>" }
+
+// Returns a path for each color of ink. Neighboring columns that are alike share their rectangles.
+fn ink_paths(picture: Raster) -> Text {
+  var paths = Map<Color, Text>(), left = 0
+  for x, column in picture.columns {
+    if picture.columns.get(x + 1) == column { continue }
+    for run in column.runs {
+      if run.color == raster.paper { continue }
+      edit path = paths.get_or_insert(run.color, "")
+      path.add(rectangle(left, run.start, x + 1 - left, run.end - run.start))
+    }
+
+    left = x + 1
+  }
+
+  paths.map((color, path) => filled_path(color, path)).join("\n")
+}
+
+// Wraps a sheet that's as tall as the card, to be printed at its true size.
+fn for_print(design: Design, width: Int, body: Str) -> Text {
+  height = design.card.height
+  across = units.millimeters(width, design.request.dpi, 6)
+  down = units.millimeters(height, design.request.dpi, 6)
+  """
+    <svg xmlns="http://www.w3.org/2000/svg" width="{across}mm" height="{down}mm"
+      viewBox="0 0 {width} {height}" shape-rendering="crispEdges">
+    {body}
+    </svg>
+
+    """
+}
+
+pub fn picture(design: Design) -> Text {
+  for_print(design, design.card.width, ink_paths(design.picture))
+}
+
+// The bars that start off to the left of the card, so that it's covered all through the slide.
+fn spare_bars(design: Design) -> Int {
+  design.request.slide.dots_to_cover(design.request.dpi).ceil_div(design.stripes.pitch())
+}
+
+fn bar_count(design: Design) -> Int {
+  design.card.width.ceil_div(design.stripes.pitch()) + spare_bars(design)
+}
+
+fn overlay_width(design: Design) -> Int { bar_count(design) * design.stripes.pitch() }
+
+fn bars(design: Design) -> Text {
+  rectangles = List.filled_by(bar_count(design), index => {
+    bar = design.stripes.bar(index)
+    rectangle(bar.start, 0, bar.size(), design.card.height)
+  })
+
+  filled_path(raster.black, rectangles.join(""))
+}
+
+pub fn overlay(design: Design) -> Text { for_print(design, overlay_width(design), bars(design)) }
