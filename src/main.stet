@@ -80,6 +80,7 @@ fn run(options: Options) {
   files: List<(Text, Text)> = [
     ("picture.svg", sheets.picture(design)),
     ("overlay.svg", sheets.overlay(design)),
+    ("preview.svg", sheets.preview(design)),
   ]
 
   save(options.out.path(), files, options.frames) catch io.Error(e) {

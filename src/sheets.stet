@@ -66,3 +66,36 @@ fn bars(design: Design) -> Text {
 }
 
 pub fn overlay(design: Design) -> Text { for_print(design, overlay_width(design), bars(design)) }
+
+// About how many pixels the preview's longer side has.
+const preview_pixels = 1100
+
+const seconds_per_frame = 0.125
+
+// Shows the overlay sliding to the right as the card opens, and back as it closes.
+pub fn preview(design: Design) -> Text {
+  (card, strip) = (design.card, design.stripes.strip)
+  spare = spare_bars(design) * design.stripes.pitch()
+  steps = design.request.slide.dots_within(design.request.dpi) / strip
+
+  // Every strip gets the same whole number of pixels, or the screen would add bands of its own.
+  margin = design.stripes.pitch()
+  width = overlay_width(design) + steps * strip + 2 * margin
+  height = card.height.round_up(strip) + 2 * margin
+  zoom = max(preview_pixels * strip / max(width, height), 1)
+  """
+    <svg xmlns="http://www.w3.org/2000/svg"
+      width="{width / strip * zoom}" height="{height / strip * zoom}"
+      viewBox="{-spare - margin} {-margin} {width} {height}" shape-rendering="crispEdges">
+    <path fill="#cbbfa8" d="{rectangle(-spare - margin, -margin, width, height)}"/>
+    {filled_path(raster.paper, rectangle(0, 0, card.width, card.height))}
+    {ink_paths(design.picture)}
+    <g transform="translate({-spare})">
+    <animateTransform attributeName="transform" type="translate" repeatCount="indefinite"
+      values="{-spare};{steps * strip - spare};{-spare}" dur="{F64(2 * steps) * seconds_per_frame}s"/>
+    {bars(design)}
+    </g>
+    </svg>
+
+    """
+}
