@@ -61,7 +61,7 @@ fn save(out: Path, files: [(Text, Text)], frames: [cli.File]) {
   folder = io.Folder.open_or_create(out)
   file_changes.save_many(batch => {
     for (name, text) in files {
-      batch.stage(folder, name, file_changes.SaveOptions {}, add => add(text))
+      batch.stage(folder, name, file_changes.SaveOptions { mode: 0o666 }, add => add(text))
     }
   })
 }

@@ -1,6 +1,7 @@
 #!/bin/sh
 # Runs the built program, $PROGRAM, in an empty folder.
 set -eu
+umask 022
 
 echo '<svg viewBox="0 0 9 9"><circle cx="3" cy="4" r="2"/></svg>' > left.svg
 echo '<svg viewBox="0 0 9 9"><circle cx="6" cy="4" r="2"/></svg>' > right.svg
@@ -8,6 +9,7 @@ echo '<svg viewBox="0 0 9 9"><circle cx="6" cy="4" r="2"/></svg>' > right.svg
 grep -q 'Frames:  left.svg, right.svg' said
 test -s cards/ball/picture.svg
 test -s cards/ball/overlay.svg
+ls -l cards/ball/picture.svg | grep -q "^-rw-r--r--"
 
 # A frame is safe even if it's given by another name.
 ln -s cards/ball/picture.svg link.svg
