@@ -69,6 +69,22 @@ pub fn Raster.blank(card: Card) -> Raster {
   Raster { columns: List.filled(card.width, Line.blank(card.height)) }
 }
 
+pub fn Raster.rows(self) -> List<Line> {
+  last = @columns.last() else return []
+  var rows = List.filled(last.size(), Line.blank(0))
+  for x in 1..@columns.size {
+    for_each_change(@columns[x - 1], @columns[x], (ended, _) => {
+      for y in ended.start..ended.end { rows[y].extend_to(x, ended.color) }
+    })
+  }
+
+  for run in last.runs {
+    for y in run.start..run.end { rows[y].extend_to(@columns.size, run.color) }
+  }
+
+  rows
+}
+
 fn color_distance(a: Color, b: Color) -> Int {
   [0, 8, 16].sum(shift => (Int((a >> shift) & 0xff) - Int((b >> shift) & 0xff)).abs())
 }

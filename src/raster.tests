@@ -30,3 +30,8 @@ test "each frame is clipped to its strips, and a part of a strip is left off" {
   picture = interleave(frames, Stripes { strip: 2, frames: 3 }, Card { width: 11, height: 2 })
   expect to_rows(picture) == ["##rr..##rr", "#..r##..r."]
 }
+
+test "the rows have the same dots as the columns" (inks: [[Ink; 5]; 4]) {
+  picture = from_rows(inks.map(row => row.map(ink => "{Char(ink.mark)}").join("")))
+  expect picture.rows().map(dots) == inks.map(row => row.map(ink => ink.color))
+}

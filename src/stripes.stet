@@ -10,6 +10,11 @@ pub data Span { start: Int, end: Int }
 
 pub fn Span.size(self) -> Int { @end - @start }
 
+// Returns the shortest span that covers both.
+pub fn Span.joined(self, other: Span) -> Span {
+  Span { start: min(@start, other.start), end: max(@end, other.end) }
+}
+
 // Strips that are `strip` dots wide, dealt to `frames` frames in turn.
 pub data Stripes { strip: Dots, frames: FrameCount }
 
@@ -30,6 +35,19 @@ pub fn Stripes.bar(self, index: Size) -> Span {
   claim result.end == (index + 1) * @pitch() and result.end - result.start >= @strip
 
   Span { start: index * @pitch() + @strip, end: (index + 1) * @pitch() }
+}
+
+// Returns whether one of a frame's strips has at least `least` of a span's columns.
+pub fn Stripes.catches(self, frame: Size, span: Span, least: Dots) -> Bool {
+  require frame < @frames and least <= @strip
+
+  // Anything as wide as a bar, with `least` to spare on each side, is caught wherever it is.
+  claim if span.end - span.start >= (@frames - 1) * @strip + 2 * least { result }
+  claim if span.end - span.start < least { not result }
+
+  // Only the first strip that reaches far enough into the span needs trying.
+  round = (span.start + least - (frame + 1) * @strip).ceil_div(@pitch())
+  max(span.start, round * @pitch() + frame * @strip) + least <= span.end
 }
 
 // Every dot of a strip belongs to the same frame, and the strips go to the frames in turn.

@@ -17,3 +17,15 @@ test "frames give way before the printer's line does" {
   expect candidates(4, six_dots, 600, 12) == [Stripes { strip: 6, frames: 2 }]
   expect candidates(4, six_dots, 600, 11).is_empty()
 }
+
+test "a span is caught if counting its columns says so" {
+  stripes = Stripes { strip: each(1..=4), frames: each(2..=3) }
+  (frame, least) = (each(0..stripes.frames), each(1..=stripes.strip))
+  for start in 0..15 {
+    for size in 0..20 {
+      owners = List.filled_by(size, at => stripes.frame_at(start + at))
+      is_caught = owners.split_where(owner => owner != frame).any(piece => piece.size >= least)
+      expect stripes.catches(frame, Span { start, end: start + size }, least) == is_caught
+    }
+  }
+}
