@@ -1,6 +1,6 @@
 // Filled shapes, and the dots that they cover. Coordinates are in dots from the card's top left
 // corner, and a dot is covered if its center is.
-import vectors
+import vectors { vec2 }
 import ./raster { Color, Raster, Run }
 import ./stripes { Span }
 import ./units { Card }
@@ -29,13 +29,17 @@ fn first_dot(coordinate: F64, page: Span) -> Int {
   (coordinate - 0.5).ceil().to_int_clamped(page.start, page.end)
 }
 
+fn Area.part_between(self, low: Point, high: Point) -> Area {
+  Area {
+    across: Span { start: first_dot(low.x, @across), end: first_dot(high.x, @across) },
+    down: Span { start: first_dot(low.y, @down), end: first_dot(high.y, @down) },
+  }
+}
+
 // Returns the card's dots that lie between two corners.
 pub fn Area.between(top_left: Point, bottom_right: Point, card: Card) -> Area {
   (across, down) = (Span { start: 0, end: card.width }, Span { start: 0, end: card.height })
-  Area {
-    across: Span { start: first_dot(top_left.x, across), end: first_dot(bottom_right.x, across) },
-    down: Span { start: first_dot(top_left.y, down), end: first_dot(bottom_right.y, down) },
-  }
+  Area { across, down }.part_between(top_left, bottom_right)
 }
 
 // Returns the crossings column by column, from the top down.
@@ -85,4 +89,52 @@ pub fn Drawing.render(self, card: Card) -> Raster {
   }
 
   picture
+}
+
+// Returns whether a straight edge passes among the centers of the area's dots.
+fn Area.is_crossed(self, from: Point, to: Point) -> Bool {
+  low = vec2(F64(@across.start) + 0.5, F64(@down.start) + 0.5)
+  high = vec2(F64(@across.end) - 0.5, F64(@down.end) - 0.5)
+  overlap = from.max(to).min(high) - from.min(to).max(low)
+  corners = [low, high, vec2(low.x, high.y), vec2(high.x, low.y)]
+  sides = corners.map(corner => (to - from).cross(corner - from))
+  straddles = sides.any(side => side <= 0.0) and sides.any(side => side >= 0.0)
+  overlap.x >= 0.0 and overlap.y >= 0.0 and straddles
+}
+
+// Returns the dots around an outline, unless it's off the page or has no inside at all.
+fn surroundings(outline: Outline, page: Area) -> Area? {
+  first = try outline.first()
+  var low = first, high = first, is_on_page = false, has_inside = false
+  for at, from in outline {
+    to = outline[(at + 1) % outline.size]
+    if page.is_crossed(from, to) { is_on_page = true }
+    if (from - first).cross(to - first) != 0.0 { has_inside = true }
+    low = low.min(from)
+    high = high.max(from)
+  }
+
+  if not (is_on_page and has_inside) { return none }
+  page.part_between(low - vec2(0.5, 0.5), high + vec2(0.5, 0.5))
+}
+
+fn Shape.covers_a_dot(self, page: Area) -> Bool {
+  var covers = false
+  @for_each_run(page, (_, _) => covers = true)
+  covers
+}
+
+// Returns where outlines are so fine that they fall between the dots, and `render` misses them.
+pub fn Drawing.between_dots(self) -> List<Area> {
+  var found = List<Area>()
+  for shape in @shapes {
+    shows = shape.covers_a_dot(@page)
+    for outline in shape.outlines {
+      alone = Shape { outlines: [outline], color: shape.color, rule: shape.rule }
+      if shows and alone.covers_a_dot(@page) { continue }
+      found.push(surroundings(outline, @page) else continue)
+    }
+  }
+
+  found
 }

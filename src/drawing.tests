@@ -1,4 +1,3 @@
-import vectors { vec2 }
 import ./sketches { to_rows }
 
 const card = Card { width: 6, height: 4 }
@@ -48,4 +47,21 @@ test "a dot is covered if the outline winds around it" (
       expect (rows[y][x] == '#') == if rule is :nonzero { turns != 0 } else { turns % 2 != 0 }
     }
   }
+}
+
+fn missed(outlines: List<Outline>) -> List<Area> {
+  shape = Shape { outlines, color: 0, rule: :evenodd }
+  Drawing { page: whole_card, shapes: [shape] }.between_dots()
+}
+
+test "a hairline between the dots is found, even as part of a larger shape" {
+  hairline = rectangle(3.9, -9.0, 4.1, 9.0)
+  expect missed([rectangle(0.0, 0.0, 2.0, 2.0), hairline])
+    == [Area { ..whole_card, across: Span { start: 3, end: 5 } }]
+  expect not missed([rectangle(1.0, 1.0, 3.0, 3.0), rectangle(1.1, 1.1, 2.9, 2.9)]).is_empty()
+}
+
+test "a shape that's off the page, or has no size, isn't missed" {
+  past_corner: Outline = [vec2(-3.0, 2.0), vec2(2.0, -3.0), vec2(-3.0, -3.0)]
+  expect missed([rectangle(6.0, 0.0, 9.0, 4.0), rectangle(1.0, 1.0, 1.0, 3.0), past_corner]) == []
 }
