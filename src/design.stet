@@ -1,6 +1,7 @@
 // Takes a card from what its maker asks for to what gets printed.
+import ./details { Detail, Limits }
 import ./drawing { Drawing }
-import ./raster { Raster }
+import ./raster { Line, Raster }
 import ./reel { Differences, Reel, cut_to }
 import ./stripes { FrameCount, Stripes, candidates }
 import ./units { Card, CardSize, Dots, Dpi, Length }
@@ -10,6 +11,9 @@ pub data Request { size: CardSize, line: Length, dpi: Dpi, pitch: Length?, slide
 
 // With fewer slits than this across a card, the eye sees bars and not a picture.
 const default_slits = 40
+
+// The shortest tip or neck that's worth reporting.
+const noticeable = Length { microns: 2000 }
 
 pub table Unworkable | message: Str {
   card_too_small     | "the card is smaller than one of the printer's dots"
@@ -29,12 +33,50 @@ fn Request.max_pitch(self, card: Card) -> Size {
   min(wanted, min(@slide.dots_within(@dpi), card.width))
 }
 
+// A pattern, and the details that each frame would lose to it.
+data Trial { stripes: Stripes, lost: List<List<Detail>>, dots_lost: Int }
+
+fn Trial.new(stripes: Stripes, rows: [List<Line>], limits: Limits) -> Trial {
+  claim result.stripes == stripes
+
+  lost = List.filled_by(rows.size, place => details.too_narrow(rows[place], place, stripes, limits))
+  Trial { stripes, lost, dots_lost: lost.sum(found => found.sum(detail => detail.dots)) }
+}
+
+// Wider strips are easier to line up by hand, so this takes the first, and widest, of the choices
+// that lose the least.
+fn best_trial(choices: [Stripes], frames: [Raster], limits: Limits) -> Trial {
+  require not choices.is_empty()
+  claim choices.has(result.stripes)
+
+  rows = frames.map(frame => frame.rows())
+  var best = Trial(choices[0], rows, limits)
+  for stripes in choices[1..] {
+    if best.dots_lost == 0 { break }
+    trial = Trial(stripes, rows, limits)
+    if trial.dots_lost < best.dots_lost { best = trial }
+  }
+
+  best
+}
+
+// Adds what's too fine for the printer to what a frame loses to the stripes, largest first. A speck
+// that's found in two ways is listed once.
+fn all_lost(narrow: [Detail], frame: Raster, drawing: Drawing, limits: Limits) -> List<Detail> {
+  unseen = drawing.between_dots().map(area => Detail { cause: :too_fine, area, dots: 0 })
+  var found = narrow + details.too_flat(frame, limits) + unseen
+  found.sort_by(detail => (-detail.dots, detail.area.down.start, detail.area.across.start))
+  found.dedup_by(detail => detail.area)
+  found
+}
+
 pub type Design {
   pub readonly request: Request,
   pub readonly card: Card,
   pub readonly stripes: Stripes,
   pub readonly reel: Reel,
-  pub readonly frames: List<Raster>,  // The ones that were kept.
+  pub readonly frames: List<Raster>,      // The ones that were kept.
+  pub readonly lost: List<List<Detail>>,  // For each of those.
   pub readonly picture: Raster,
 }
   // No strip is finer than the printer's line. An inch is 25,400 microns.
@@ -53,11 +95,22 @@ pub fn Design.new(request: Request, drawings: [Drawing]) -> Design {
   card = request.card()
   max_pitch = Dots.of(request.max_pitch(card)) else fail Unworkable.line_too_wide
   choices = candidates(drawings.size, request.line, request.dpi, max_pitch)
-  stripes = choices.last() else fail Unworkable.line_too_wide
+  widest = choices.first() else fail Unworkable.line_too_wide
 
   given = drawings.map(drawing => drawing.render(card))
-  reel = cut_to(stripes.frames, Differences(given))
+  reel = cut_to(widest.frames, Differences(given))
   frames = reel.kept.map(frame => given[frame])
-  picture = raster.interleave(frames, stripes, card)
-  Design { request, card, stripes, reel, frames, picture }
+
+  limits = Limits {
+    line: request.line.dots_to_cover(request.dpi),
+    noticeable: noticeable.dots_to_cover(request.dpi),
+  }
+
+  best = best_trial(choices, frames, limits)
+  lost = List.filled_by(frames.size, place => {
+    all_lost(best.lost[place], frames[place], drawings[reel.kept[place]], limits)
+  })
+
+  picture = raster.interleave(frames, best.stripes, card)
+  Design { request, card, stripes: best.stripes, reel, frames, lost, picture }
 }

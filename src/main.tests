@@ -53,6 +53,29 @@ test "a frame is dropped if the pitch or the slide has no room for it" with scen
   })
 }
 
+test "the strips are the widest that lose the least" with scenarios {
+  // With strips of 6, 5, 4 or 3 dots, columns 6 and 7 belong to the first frame only at 3.
+  (post, strip) = each(("x='2'", "6 dots"), ("x='6'", "3 dots"))
+  with_tool(() => {
+    write_file("post", drawing_of("<rect {post} width='2' height='10'/>"))
+    said = run_command("post b {small_card} --pitch 1.2").stdout
+    expect said.contains(strip) and said.ends_with("Details: none found too narrow to survive\n")
+  })
+}
+
+test "each lost detail is reported once, under its own frame's name" with scenarios {
+  with_tool(() => {
+    write_file("fussy", drawing_of("<path d='M4 2h2v6h-2zM10 4h1v1h-1zM8.1 1h.2v8h-.2z'/>"))
+    outcome = run_command("b c fussy {small_card} --pitch 0.4")
+    expect outcome.exit_code == 0
+    expect outcome.stdout.lines()[5..] == [
+      "  fussy: 0.2 x 0.6 mm at 0.4 across, 0.2 down hides behind a bar",
+      "  fussy: 0.1 x 0.1 mm at 1 across, 0.4 down is finer than the printer's line",
+      "  fussy: 0.1 x 0.9 mm at 0.8 across, 0 down is finer than the printer's line",
+    ]
+  })
+}
+
 test "a mistake is explained, and nothing is saved" with scenarios {
   (arguments, message) = each(
     ("a {small_card} --pitch 1", "needs from 2"),

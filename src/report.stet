@@ -1,9 +1,34 @@
 // Tells the card maker what was decided for her.
 import printf
 import ./design { Design }
+import ./details { Detail }
 import ./units
 
+const details_per_frame = 5
+
 fn millimeters(design: Design, dots: Int) -> Text { units.millimeters(dots, design.request.dpi, 2) }
+
+fn describe(design: Design, detail: Detail) -> Text {
+  (across, down) = (detail.area.across, detail.area.down)
+  size = "{millimeters(design, across.size())} x {millimeters(design, down.size())} mm"
+  corner = "{millimeters(design, across.start)} across, {millimeters(design, down.start)} down"
+  "{size} at {corner} {detail.cause.description}"
+}
+
+fn detail_lines(design: Design, names: [Text]) -> List<Text> {
+  total = design.lost.sum(lost => lost.size)
+  if total == 0 { return ["Details: none found too narrow to survive"] }
+
+  var lines: List<Text> = ["Details: {total} too narrow to survive"]
+  for place, lost in design.lost {
+    name = names[design.reel.kept[place]]
+    listed = lost.first_items(details_per_frame)
+    for detail in listed { lines.push("  {name}: {describe(design, detail)}") }
+    if lost.size > listed.size { lines.push("  {name}: and {lost.size - listed.size} more") }
+  }
+
+  lines
+}
 
 // `names` has a name for each frame that was given.
 pub fn summary(design: Design, names: [Text]) -> Text {
@@ -23,5 +48,6 @@ pub fn summary(design: Design, names: [Text]) -> Text {
     lines.push("Dropped: {dropped} (--pitch and --slide leave room for {stripes.frames})")
   }
 
+  lines.append(detail_lines(design, safe_names))
   lines.join("\n")
 }
