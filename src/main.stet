@@ -81,6 +81,7 @@ fn run(options: Options) {
     ("picture.svg", sheets.picture(design)),
     ("overlay.svg", sheets.overlay(design)),
     ("preview.svg", sheets.preview(design)),
+    ("details.svg", sheets.details(design)),
   ]
 
   save(options.out.path(), files, options.frames) catch io.Error(e) {

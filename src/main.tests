@@ -73,6 +73,10 @@ test "each lost detail is reported once, under its own frame's name" with scenar
       "  fussy: 0.1 x 0.1 mm at 1 across, 0.4 down is finer than the printer's line",
       "  fussy: 0.1 x 0.9 mm at 0.8 across, 0 down is finer than the printer's line",
     ]
+
+    sheet = saved("details.svg")
+    expect sheet.contains("Frame 3: 3 lost") and sheet.count("<rect") == 3
+    expect sheet.contains(`<rect x="2" y="0" rx="2"`) and sheet.contains(`width="6" height="10"`)
   })
 }
 

@@ -19,7 +19,7 @@ fn detail_lines(design: Design, names: [Text]) -> List<Text> {
   total = design.lost.sum(lost => lost.size)
   if total == 0 { return ["Details: none found too narrow to survive"] }
 
-  var lines: List<Text> = ["Details: {total} too narrow to survive"]
+  var lines: List<Text> = ["Details: {total} too narrow to survive, ringed in details.svg"]
   for place, lost in design.lost {
     name = names[design.reel.kept[place]]
     listed = lost.first_items(details_per_frame)

@@ -1,8 +1,12 @@
 // Writes the SVG files. Their unit is the printer's dot, so every edge is a whole number. They hold
 // nothing of the input but numbers, so there's nothing to escape.
 import ./design { Design }
+import ./drawing { Area }
 import ./raster { Color, Raster }
 import ./units
+
+// What the card lies on, in the files that are meant for a screen.
+const backdrop: Color = 0xe6dcc8
 
 fn rectangle(x: Int, y: Int, width: Int, height: Int) -> Text {
   "M{x} {y}h{width}v{height}h-{width}z"
@@ -87,7 +91,7 @@ pub fn preview(design: Design) -> Text {
     <svg xmlns="http://www.w3.org/2000/svg"
       width="{width / strip * zoom}" height="{height / strip * zoom}"
       viewBox="{-spare - margin} {-margin} {width} {height}" shape-rendering="crispEdges">
-    <path fill="#cbbfa8" d="{rectangle(-spare - margin, -margin, width, height)}"/>
+    {filled_path(backdrop, rectangle(-spare - margin, -margin, width, height))}
     {filled_path(raster.paper, rectangle(0, 0, card.width, card.height))}
     {ink_paths(design.picture)}
     <g transform="translate({-spare})">
@@ -95,6 +99,47 @@ pub fn preview(design: Design) -> Text {
       values="{-spare};{steps * strip - spare};{-spare}" dur="{F64(2 * steps) * seconds_per_frame}s"/>
     {bars(design)}
     </g>
+    </svg>
+
+    """
+}
+
+const panels_per_row = 3
+
+fn ring_around(area: Area, gap: Int) -> Text {
+  """
+    <rect x="{area.across.start - gap}" y="{area.down.start - gap}" rx="{gap}"
+      width="{area.across.size() + 2 * gap}" height="{area.down.size() + 2 * gap}"/>
+    """
+}
+
+// Shows each frame that was kept, whole and faded, with a ring around each detail that it loses.
+pub fn details(design: Design) -> Text {
+  card = design.card
+  weight = card.width.ceil_div(200)  // Lines are this thick, and all the spacing follows from it.
+  gutter = 16 * weight
+  (step_across, step_down) = (card.width + gutter, card.height + gutter)
+  panels = List.filled_by(design.frames.size, place => {
+    left = gutter + place % panels_per_row * step_across
+    top = gutter + place / panels_per_row * step_down
+    rings = design.lost[place].map(detail => ring_around(detail.area, 2 * weight))
+    """
+      <g transform="translate({left} {top})">
+      <text y="{-3 * weight}">Frame {design.reel.kept[place] + 1}: {rings.size} lost</text>
+      {filled_path(raster.paper, rectangle(0, 0, card.width, card.height))}
+      <g opacity="0.35" shape-rendering="crispEdges">{ink_paths(design.frames[place])}</g>
+      <g fill="none" stroke="#d6004c" stroke-width="{weight}">{rings.join("\n")}</g>
+      </g>
+      """
+  })
+
+  width = gutter + min(panels.size, panels_per_row) * step_across
+  height = gutter + panels.size.ceil_div(panels_per_row) * step_down
+  """
+    <svg xmlns="http://www.w3.org/2000/svg" viewBox="0 0 {width} {height}"
+      font-family="sans-serif" font-size="{8 * weight}">
+    {filled_path(backdrop, rectangle(0, 0, width, height))}
+    {panels.join("\n")}
     </svg>
 
     """
