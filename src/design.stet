@@ -9,8 +9,10 @@ import ./units { Card, CardSize, Dots, Dpi, Length }
 // `pitch` is the most that a slit and a bar may take up, and `slide` is how far the overlay moves.
 pub data Request { size: CardSize, line: Length, dpi: Dpi, pitch: Length?, slide: Length }
 
-// With fewer slits than this across a card, the eye sees bars and not a picture.
-const default_slits = 40
+// Unless a pitch is given, these set it by the number of slits across the card. Curves look smooth
+// with the first number, and below the second the eye sees bars and not a picture.
+const preferred_slits = 80
+const fewest_slits = 40
 
 // The shortest tip or neck that's worth reporting.
 const noticeable = Length { microns: 2000 }
@@ -29,7 +31,7 @@ pub fn Request.card(self) -> Card {
 
 // A pitch that's longer than the slide would have frames that never come into view.
 fn Request.max_pitch(self, card: Card) -> Size {
-  wanted = @pitch?.dots_within(@dpi) else (card.width / default_slits)
+  wanted = @pitch?.dots_within(@dpi) else (card.width / fewest_slits)
   min(wanted, min(@slide.dots_within(@dpi), card.width))
 }
 
@@ -94,7 +96,8 @@ pub fn Design.new(request: Request, drawings: [Drawing]) -> Design {
 
   card = request.card()
   max_pitch = Dots.of(request.max_pitch(card)) else fail Unworkable.line_too_wide
-  choices = candidates(drawings.size, request.line, request.dpi, max_pitch)
+  preferred = if request.pitch is none { card.width / preferred_slits } else { max_pitch }
+  choices = candidates(drawings.size, request.line, request.dpi, max_pitch, preferred)
   widest = choices.first() else fail Unworkable.line_too_wide
 
   given = drawings.map(drawing => drawing.render(card))

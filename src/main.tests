@@ -63,6 +63,17 @@ test "the strips are the widest that lose the least" with scenarios {
   })
 }
 
+test "a card has 80 slits if the printer allows, and drops frames to keep 40" with scenarios {
+  (line, overlay) = each(
+    ("0.1", "0.2 mm slits and 0.4 mm bars"),
+    ("0.4", "0.4 mm slits and 0.8 mm bars"),
+    ("0.5", "0.5 mm slits and 0.5 mm bars"),
+  )
+  with_tool(() => {
+    expect run_command("a b d --card 48x9 --dpi 254 --line {line} -o out").stdout.contains(overlay)
+  })
+}
+
 test "each lost detail is reported once, under its own frame's name" with scenarios {
   with_tool(() => {
     write_file("fussy", drawing_of("<path d='M4 2h2v6h-2zM10 4h1v1h-1zM8.1 1h.2v8h-.2z'/>"))

@@ -67,7 +67,14 @@ pub proof fn overlay_shows_one_frame(stripes: Stripes, steps: Size, round: Size,
 
 // Returns the patterns that are worth trying, from the widest strips to the finest. They all have
 // as many of the `given` frames as fit in `max_pitch` dots. There are none if two don't fit.
-pub fn candidates(given: FrameCount, line: Length, dpi: Dpi, max_pitch: Dots) -> List<Stripes> {
+// Their pitch only goes over `preferred` if the printer's line forces it to.
+pub fn candidates(
+  given: FrameCount,
+  line: Length,
+  dpi: Dpi,
+  max_pitch: Dots,
+  preferred: Size,
+) -> List<Stripes> {
   claim result.is_empty() == (2 * line.dots_to_cover(dpi) > max_pitch)
 
   // No strip is finer than the printer's line. An inch is 25,400 microns.
@@ -82,7 +89,7 @@ pub fn candidates(given: FrameCount, line: Length, dpi: Dpi, max_pitch: Dots) ->
 
   finest = line.dots_to_cover(dpi)
   frames = FrameCount.of(min(given, max_pitch / finest)) else return []
-  var found = List<Stripes>(), strip = max_pitch / frames
+  var found = List<Stripes>(), strip = min(preferred, max_pitch) / frames
   while strip > finest {
     found.push(Stripes { strip, frames })
     strip -= max(strip / 8, 1)  // Widths that are closer than an eighth look much the same.

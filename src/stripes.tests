@@ -7,15 +7,20 @@ test "strips go to the frames in turn" {
 }
 
 test "the candidates run from the widest strips that fit to the printer's line" {
-  expect candidates(4, six_dots, 600, 35).map(found => found.strip) == [8, 7, 6]
-  expect candidates(4, six_dots, 600, 24) == [Stripes { strip: 6, frames: 4 }]
+  expect candidates(4, six_dots, 600, 35, 35).map(found => found.strip) == [8, 7, 6]
+  expect candidates(4, six_dots, 600, 24, 24) == [Stripes { strip: 6, frames: 4 }]
 }
 
 test "frames give way before the printer's line does" {
-  expect candidates(4, six_dots, 600, 23)
+  expect candidates(4, six_dots, 600, 23, 23)
     == [Stripes { strip: 7, frames: 3 }, Stripes { strip: 6, frames: 3 }]
-  expect candidates(4, six_dots, 600, 12) == [Stripes { strip: 6, frames: 2 }]
-  expect candidates(4, six_dots, 600, 11).is_empty()
+  expect candidates(4, six_dots, 600, 12, 12) == [Stripes { strip: 6, frames: 2 }]
+  expect candidates(4, six_dots, 600, 11, 11).is_empty()
+}
+
+test "the preferred pitch gives way before a frame does" {
+  expect candidates(4, six_dots, 600, 99, 30).map(found => found.strip) == [7, 6]
+  expect candidates(4, six_dots, 600, 99, 10) == [Stripes { strip: 6, frames: 4 }]
 }
 
 test "a span is caught if counting its columns says so" {
