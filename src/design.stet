@@ -93,6 +93,22 @@ pub type Design {
 
 pub fn Design.new(request: Request, drawings: [Drawing]) -> Design {
   require FrameCount.of(drawings.size) is not none
+  claim if succeeds { result.request == request }
+
+  // The picture spans the card, short of less than a strip.
+  claim if succeeds {
+    0 <= result.card.width - result.picture.columns.size < result.stripes.strip
+  }
+
+  // Every frame is accounted for, and one is dropped only if there's no room for it.
+  claim if succeeds {
+    result.reel.kept.size + result.reel.dropped.size == drawings.size
+  }
+
+  claim if succeeds and not result.reel.dropped.is_empty() {
+    (result.frames.size + 1) * request.line.dots_to_cover(request.dpi)
+      > request.max_pitch(result.card)
+  }
 
   card = request.card()
   max_pitch = Dots.of(request.max_pitch(card)) else fail Unworkable.line_too_wide
