@@ -17,3 +17,19 @@
    rest stay in my order.
 6. A shape never vanishes from a frame without my being told.
 7. My frames' files are never written over.
+
+## Other rules
+- Two frames differ by their red, green and blue, summed over every dot. If several are equally like
+  their neighbors, the last of them is dropped.
+- A detail is lost where none of its frame's strips holds a finest line's width of it, or where it's
+  less than a finest line tall. Gaps between shapes count, but bare paper at the card's edge doesn't.
+- The tip or neck of a shape that otherwise survives is reported only if it's 2 mm long or more, and
+  wide enough to cover dots. A whole outline is reported however small it is.
+- Lost details are warnings. They aren't thickened or erased, and the run still succeeds.
+- The card's size is rounded down to whole dots. What's left at its right edge after the last whole
+  strip stays blank.
+- White is bare paper. What's off a frame's page, or hidden in its file, isn't printed.
+- Lengths go up to 1000 mm, in steps of a thousandth.
+- A run replaces the four sheets in its folder. All are written before any is put in place, so a full
+  disk leaves the old set, though a kill in the last instant could leave a mix.
+- The exit code is 2 for a bad option or frame, and 3 if the sheets can't be saved.

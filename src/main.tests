@@ -91,6 +91,16 @@ test "each lost detail is reported once, under its own frame's name" with scenar
   })
 }
 
+test "a long list of details is cut short, but all are ringed" with scenarios {
+  specks = List.filled_by(7, at => "M{4 * at + 2} 2h2v2h-2z").join("")
+  with_tool(() => {
+    write_file("specks", "<svg viewBox='0 0 40 10'><path d='{specks}'/></svg>")
+    said = run_command("specks d --card 4x1 --dpi 254 --line 0.2 --pitch 0.4 -o out").stdout
+    expect said.ends_with("  specks: and 2 more\n")
+    expect saved("details.svg").count("<rect") == 7
+  })
+}
+
 test "a mistake is explained, and nothing is saved" with scenarios {
   (arguments, message) = each(
     ("a {small_card} --pitch 1", "needs from 2"),
