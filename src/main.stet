@@ -20,10 +20,12 @@ type FrameFiles = List<cli.File>
 data Options {
   frames: FrameFiles,
   card: CardSize,  // the card's width and height, such as 105x148
-  line: Length,  // the finest line that the printer makes reliably
-  out: cli.File,  // the folder to save the sheets in
+  line: Length,    // the finest line that the printer makes reliably
+  out: cli.File,   // the folder to save the sheets in
   dpi: Dpi = 600,  // the printer's dots per inch
-  pitch: Length?,  // the most for a slit and a bar together (default: card width / 40)
+  // the most for a slit and a bar together (default: card width / 80, or up to width / 40 if that
+  // saves frames)
+  pitch: Length?,
   slide: Length = Length { microns: 10_000 },  // how far the overlay moves as the card opens
 }
 

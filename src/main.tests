@@ -74,6 +74,20 @@ test "a card has 80 slits if the printer allows, and drops frames to keep 40" wi
   })
 }
 
+test "the help gives the default pitch that a card gets" with scenarios {
+  with_tool(() => {
+    help = run_command("--help").stdout.words().list().join(" ")
+    expect help.contains("card width / 80, or up to width / 40 if that saves frames")
+
+    // An eightieth of 48 mm is 0.6 mm, and a fortieth is 1.2 mm.
+    card = "--card 48x9 --dpi 254 -o out"
+    expect run_command("a b {card} --line 0.1").stdout.contains("every frame in 0.6 mm")
+    expect run_command("a b c d {card} --line 0.3").stdout
+      .contains("in 1.2 mm\nFrames:  a, b, c, d")
+    expect run_command("a b c d {card.replace("48", "47.9")} --line 0.3").stdout.contains("Dropped")
+  })
+}
+
 test "each lost detail is reported once, under its own frame's name" with scenarios {
   with_tool(() => {
     write_file("fussy", drawing_of("<path d='M4 2h2v6h-2zM10 4h1v1h-1zM8.1 1h.2v8h-.2z'/>"))
