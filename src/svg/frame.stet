@@ -30,8 +30,14 @@ const effects: List<Text> = [
 // Elements that draw nothing unless another refers to them.
 const definitions: List<Text> = [
   "defs", "title", "desc", "metadata", "symbol", "clipPath", "mask", "marker", "filter", "pattern",
-  "linearGradient", "radialGradient",
+  "linearGradient", "radialGradient", "namedview",
 ]
+
+// A tag's prefix says nothing, since any prefix may stand for SVG. One with no namespace is taken
+// for SVG too, so that it's drawn or refused and not passed over.
+fn is_svg(tag: Tag) -> Bool {
+  tag.namespace is none | some("" | "http://www.w3.org/2000/svg")
+}
 
 // What an element hands down to those inside it.
 data Context { to_card: Transform, paint: Properties }
@@ -53,9 +59,9 @@ fn properties_of(tag: Tag) -> Properties {
 
 // Returns the context inside a tag, or none if nothing in there is drawn.
 fn Context.enter(self, tag: Tag) -> Context? {
+  if not is_svg(tag) or definitions.has(tag.name) { return none }
   own = properties_of(tag)
-  is_editor_data = tag.name.has(':') and not tag.name.starts_with("svg:")
-  if is_editor_data or definitions.has(tag.name) or own.get("display") == "none" { return none }
+  if own.get("display") == "none" { return none }
 
   var inner = copy self
   for name, value in own {
@@ -203,7 +209,9 @@ fn at_tag<T>(text: Str, tag: Tag, read: fn() -> T fails Refused | TooFarOut) -> 
 // Reads a drawing, and makes its page as large as fits on the card, centered.
 pub fn parse(text: Str, card: Card) -> Drawing {
   all = tags.parse(text)
-  if all.first()?.name != "svg" { fail scan.new(text).error("this isn't an SVG file") }
+  if not (all.first() is some(root) and root.name == "svg" and is_svg(root)) {
+    fail scan.new(text).error("this isn't an SVG file")
+  }
 
   (corner, view) = at_tag(text, all[0], () => view_box(all[0]))
   room = vec2(F64(card.width), F64(card.height))

@@ -33,6 +33,21 @@ test "the page is fitted and centered, and what's off it is left out" {
   expect rows_of_file("<svg {page}><rect x='-99' width='999' height='999'/></svg>")[3] == ".####."
 }
 
+const svg_namespace = "http://www.w3.org/2000/svg"
+
+test "a shape is drawn whatever prefix stands for SVG" {
+  prefix = each("s", "svg", "inkscape")
+  bound = "xmlns:{prefix}='{svg_namespace}'"
+  shape = "{prefix}:rect width='2' height='1' fill='red'"
+  file = each(
+    "<svg {bound} viewBox='0 0 6 4'><{shape}/></svg>",
+    "<svg xmlns:{prefix}='other' viewBox='0 0 6 4'><{shape} {bound}/></svg>",
+    "<{prefix}:svg {bound} viewBox='0 0 6 4'><{prefix}:g><{shape}/></{prefix}:g></{prefix}:svg>",
+    "<svg viewBox='0 0 6 4'><{shape}/></svg>",
+  )
+  expect rows_of_file(file)[0] == "rr...."
+}
+
 test "what the file doesn't show isn't drawn" {
   body = each(
     "<defs><rect width='6' height='4'/></defs>",
@@ -40,6 +55,8 @@ test "what the file doesn't show isn't drawn" {
     "<rect width='6' height='4' fill='none'/>",
     "<g visibility='hidden'><rect width='6' height='4'/></g>",
     "<sodipodi:namedview/><title>Coil</title>",
+    "<svg:rect xmlns:svg='other' width='6' height='4'/>",
+    "<notes xmlns='other'><rect width='6' height='4'/></notes>",
   )
   expect rows_of(body).all(row => row == "......")
 }
@@ -56,6 +73,9 @@ test "what can't be drawn is refused, with its line" {
     "<g opacity='.5'/>",
     "<g clip-path='url(#a)'/>",
     "<defs><style/></defs>",
+    "<s:style xmlns:s='{svg_namespace}'/>",
+    "<s:text xmlns:s='{svg_namespace}'>Hello</s:text>",
+    "<undeclared:layer><circle r='1'/></undeclared:layer>",
     "<circle r='-1'/>",
     "<circle r='big'/>",
     "<circle r='1e300'/>",
@@ -64,7 +84,14 @@ test "what can't be drawn is refused, with its line" {
 }
 
 test "a file needs to be an SVG with a size" {
-  text = each("", "<html/>", "<svg/>", "<svg viewBox='0 0 0 1'/>", "<svg viewBox='1 1'/>")
+  text = each(
+    "",
+    "<html/>",
+    "<svg xmlns='other' viewBox='0 0 1 1'/>",
+    "<svg/>",
+    "<svg viewBox='0 0 0 1'/>",
+    "<svg viewBox='1 1'/>",
+  )
   expect rows_of_file(text) fails scan.ParseError { .. }
 }
 

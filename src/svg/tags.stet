@@ -2,8 +2,16 @@
 // left as they're written.
 import scan
 
-// `depth` is how many elements enclose this one, and `offset` is where it starts in the file.
-pub data Tag { name: Text, attributes: Map<Text, Text>, depth: Size, offset: Size }
+pub data Tag {
+  name: Text,        // Without any prefix.
+  namespace: Text?,  // None if the file doesn't declare one for it.
+  attributes: Map<Text, Text>,
+  depth: Size,   // How many elements enclose this one.
+  offset: Size,  // Where it starts in the file.
+}
+
+// An element that isn't closed yet: its name as it was written, and its position among the tags.
+data Open { written: Text, at: Size }
 
 const name_bytes = ascii_set_where(c => c.is_letter() or c.is_digit() or c is ':' | '-' | '_' | '.')
 
@@ -45,20 +53,33 @@ fn skip_aside(edit input: scan.Scanner) -> Bool {
   input.eat("<!")
 }
 
+// Returns the value that the innermost of the open elements gives to an attribute.
+fn inherited(name: Str, tags: [Tag], open: [Open]) -> Text? {
+  for element in reverse open {
+    if tags[element.at].attributes.get(name) is some(value) { return value }
+  }
+
+  none
+}
+
 // Returns the opening tags in order, having checked that each is closed.
 pub fn parse(text: Str) -> List<Tag> {
-  var input = scan.new(text), tags = List<Tag>(), open = List<Text>()
+  var input = scan.new(text), tags = List<Tag>(), open = List<Open>()
   loop {
     _ = input.eat_until('<')
     offset = input.offset()
     if skip_aside(edit input) { continue }
     if input.eat("</") {
       name = read_name(edit input)
-      if open.pop() != name { fail input.error_at(offset, "unexpected </{name}>") }
+      if open.pop()?.written != name { fail input.error_at(offset, "unexpected </{name}>") }
     } else if input.eat("<") {
-      name = read_name(edit input)
-      tags.push(Tag { name, attributes: read_attributes(edit input), depth: open.size, offset })
-      if not input.eat("/") { open.push(name) }
+      written = read_name(edit input)
+      attributes = read_attributes(edit input)
+      (prefix, local) = written.cut(':')
+      declaration: Text = if local is none { "xmlns" } else { "xmlns:{prefix}" }
+      namespace = attributes.get(declaration) else inherited(declaration, tags, open)
+      tags.push(Tag { name: local else written, namespace, attributes, depth: open.size, offset })
+      if not input.eat("/") { open.push(Open { written, at: tags.size - 1 }) }
     } else {
       break
     }
@@ -66,6 +87,6 @@ pub fn parse(text: Str) -> List<Tag> {
     input.expect_token(">")
   }
 
-  if open.last() is some(name) { fail input.error("<{name}> is never closed") }
+  if open.last() is some(element) { fail input.error("<{element.written}> is never closed") }
   tags
 }

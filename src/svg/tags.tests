@@ -16,3 +16,10 @@ test "a file that's cut short or badly nested is refused" {
   whole = `<svg a="1"><!-- note --><g/></svg>`
   expect parse(whole.first_bytes(each(1..whole.size))) fails scan.ParseError { .. }
 }
+
+test "a prefix stands for the nearest namespace that's declared for it" {
+  found =
+    parse(`<a xmlns="1" xmlns:p="2"><p:b><p:c xmlns:p="3"><p:d/></p:c><e/></p:b><p:f/><q:g/></a>`)
+  expect found.map(tag => "{tag.name}{tag.namespace else "?"}")
+    == ["a1", "b2", "c3", "d3", "e1", "f2", "g?"]
+}
