@@ -31,6 +31,8 @@
 - White is bare paper. What's off a frame's page, or hidden in its file, isn't printed.
 - A tag is SVG if its namespace is, whatever its prefix, or if it has none. Other tags are an
   editor's data, and are passed over.
+- A frame is refused if it has a script, an animation, default attributes, an entity that isn't
+  plain text, an attribute given twice or a second drawing.
 - Lengths go up to 1000 mm, in steps of a thousandth.
 - A run replaces the four sheets in its folder. All are written before any is put in place, so a full
   disk leaves the old set, though a kill in the last instant could leave a mix.

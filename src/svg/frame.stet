@@ -194,6 +194,18 @@ fn view_box(root: Tag) -> (Point, Point) {
   (corner, size)
 }
 
+// These change other elements, even from inside <defs> or from HTML's namespace.
+fn refuse_if_far_reaching(tag: Tag) {
+  if not is_svg(tag) and tag.namespace != "http://www.w3.org/1999/xhtml" { return }
+  if tag.name is "style" | "link" {
+    fail Refused { message: "style sheets aren't supported, so save styles as attributes" }
+  }
+
+  if tag.name is "script" | "set" or tag.name.starts_with("animate") {
+    fail Refused { message: "<{tag.name}> isn't supported, since a frame has to be still" }
+  }
+}
+
 // Runs `read`, and gives its failure the tag's place in the file.
 fn at_tag<T>(text: Str, tag: Tag, read: fn() -> T fails Refused | TooFarOut) -> T {
   read() catch e {
@@ -222,10 +234,7 @@ pub fn parse(text: Str, card: Card) -> Drawing {
   var contexts: List<Context?> = [Context { to_card, paint: initial_paint }], shapes = List<Shape>()
   for tag in all {
     at_tag(text, tag, () => {
-      // A style sheet applies even from inside <defs>.
-      if tag.name == "style" {
-        fail Refused { message: "style sheets aren't supported, so save styles as attributes" }
-      }
+      refuse_if_far_reaching(tag)
 
       contexts.truncate(tag.depth + 1)
       inner = contexts[tag.depth]?.enter(tag)

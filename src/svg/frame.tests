@@ -73,6 +73,8 @@ test "what can't be drawn is refused, with its line" {
     "<g opacity='.5'/>",
     "<g clip-path='url(#a)'/>",
     "<defs><style/></defs>",
+    "<defs><set href='#a' attributeName='r' to='9'/></defs>",
+    "<link xmlns='http://www.w3.org/1999/xhtml' rel='stylesheet' href='a.css'/>",
     "<s:style xmlns:s='{svg_namespace}'/>",
     "<s:text xmlns:s='{svg_namespace}'>Hello</s:text>",
     "<undeclared:layer><circle r='1'/></undeclared:layer>",

@@ -23,3 +23,26 @@ test "a prefix stands for the nearest namespace that's declared for it" {
   expect found.map(tag => "{tag.name}{tag.namespace else "?"}")
     == ["a1", "b2", "c3", "d3", "e1", "f2", "g?"]
 }
+
+test "an attribute's references are replaced" {
+  text =
+    `<!DOCTYPE a [<!ENTITY e "fill:&#114;ed">]><a b="&e;" c="&#x41;&amp;lt;&#66;" xmlns="&e;"/>`
+  expect parse(text)[0].attributes.values() == ["fill:red", "A&lt;B", "fill:red"]
+  expect parse(text)[0].namespace == "fill:red"
+}
+
+test "what could add or restyle a shape out of sight is refused, with its line" {
+  text = each(
+    `<!DOCTYPE a [<!ENTITY e "<b/>">]><a>&e;</a>`,
+    `<!DOCTYPE a [<!ENTITY e "&#60;b/>">]><a>&e;</a>`,
+    `<!DOCTYPE a [<!ENTITY e SYSTEM "b.svg">]><a>&e;</a>`,
+    `<!DOCTYPE a [<!ATTLIST b r CDATA "9">]><a><b/></a>`,
+    `<?xml-stylesheet href="a.css"?><a/>`,
+    `<a b="&unknown;"/>`,
+    `<a b="&amp"/>`,
+    `<a b="&#xd800;"/>`,
+    `<a fill="red" fill="none"/>`,
+    `<a/><a/>`,
+  )
+  expect parse("\n{text}") fails scan.ParseError { line: 2, .. }
+}
