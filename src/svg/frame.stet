@@ -8,6 +8,7 @@ import /src/pen { Arc, Pen, TooFarOut, Transform }
 import /src/raster { Color }
 import /src/units { Card }
 import ./geometry { Refused }
+import ./style
 import ./tags { Tag }
 
 type Properties = Map<Text, Text>
@@ -24,7 +25,18 @@ const initial_paint: Properties = Map.of_pairs([
 
 const effects: List<Text> = [
   "clip-path", "mask", "filter", "marker", "marker-start", "marker-mid", "marker-end",
-  "transform-origin", "mix-blend-mode",
+  "transform-origin", "mix-blend-mode", "systemLanguage", "requiredExtensions",
+]
+
+// How the properties start that drawing programs save, and that only matter to text, strokes,
+// gradients, effects or a screen.
+const harmless: List<Text> = [
+  "-inkscape-", "alignment-baseline", "baseline-", "block-progression", "clip-rule", "color",
+  "cursor", "direction", "dominant-baseline", "enable-background", "flood-", "font", "glyph-",
+  "image-rendering", "inline-size", "isolation", "kerning", "letter-spacing", "lighting-color",
+  "line-height", "overflow", "paint-order", "pointer-events", "shape-", "solid-", "stop-",
+  "stroke-", "text-", "unicode-bidi", "vector-effect", "white-space", "word-spacing",
+  "writing-mode",
 ]
 
 // Elements that draw nothing unless another refers to them.
@@ -46,35 +58,62 @@ fn Context.get(self, name: Str) -> Text {
   @paint.get(name) else panic("every property that's read has an initial value")
 }
 
-// Returns a tag's attributes, as overridden by its style.
-fn properties_of(tag: Tag) -> Properties {
+// Returns whether a style's declaration is one that's read here, or can't change a solid fill.
+// Any other might give a shape its size or its place, as `r` and `translate` do.
+fn is_understood(name: Str, value: Str) -> Bool {
+  if name is "background" | "background-color" {
+    return value == "none" or colors.parse(value)?.rgba is some(0 | 0xffffffff)
+  }
+
+  initial_paint.has(name)
+    or effects.has(name)
+    or name is "display" | "opacity" | "transform"
+    or harmless.any(start => name.starts_with(start))
+}
+
+// Returns a tag's attributes, as overridden by its style, or none if the tag isn't displayed.
+fn properties_of(tag: Tag) -> Properties? {
+  styled = style.parse(tag.attributes.get("style") else "")
   var found = copy tag.attributes
-  style = tag.attributes.get("style") else return found
-  for declaration in style.split(';') {
-    if declaration.cut(':') is (name, some(value)) { found[name.trim()] = value.trim() }
+  for name, value in styled { found[name] = value }
+  if found.get("display")?.lower_ascii() == "none" { return none }
+
+  for name, value in styled {
+    if not is_understood(name, value) {
+      fail Refused { message: "{name} isn't supported in a style" }
+    }
   }
 
   found
 }
 
+// Returns false for a property that could change what's seen in a way that isn't drawn here.
+fn is_supported(name: Str, value: Str) -> Bool {
+  match name {
+    "opacity" => value.to_float() == 1.0
+    "display" => value.lower_ascii() is "inline" | "block" | "inline-block" | "inherit"
+    "visibility" => value.lower_ascii() is "visible" | "hidden" | "collapse" | "inherit"
+    else => not effects.has(name) or value.lower_ascii() is "none" | "normal"
+  }
+}
+
 // Returns the context inside a tag, or none if nothing in there is drawn.
 fn Context.enter(self, tag: Tag) -> Context? {
   if not is_svg(tag) or definitions.has(tag.name) { return none }
-  own = properties_of(tag)
-  if own.get("display") == "none" { return none }
 
   var inner = copy self
-  for name, value in own {
-    if (effects.has(name) and value is not "none" | "normal")
-        or (name == "opacity" and value.to_float() != 1.0) {
+  for name, written in try properties_of(tag) {
+    if name == "transform" and written != "none" {
+      inner.to_card = @to_card.after(geometry.parse_transform(written))
+    }
+
+    if not is_supported(name, written) {
       fail Refused { message: "{name} isn't supported, so flatten it into plain shapes" }
     }
 
-    if name == "transform" {
-      inner.to_card = @to_card.after(geometry.parse_transform(value))
+    if @paint.has(name) and not written.equals_no_case_ascii("inherit") {
+      inner.paint[name] = written.lower_ascii()
     }
-
-    if @paint.has(name) and value != "inherit" { inner.paint[name] = value }
   }
 
   inner

@@ -28,6 +28,18 @@ test "groups hand down their fill and transform, and a style beats an attribute"
   expect rows_of(body)[0] == "#.rr.#"
 }
 
+test "a style is read as CSS is" {
+  written = each(
+    "/* x */fill:red",
+    "FILL:red",
+    "fill:RED!important;fill:none",
+    "fill:&#114;ed;Fill-Rule:EvenOdd",
+    "fill:red;font-family:&quot;a;fill:none&quot;",
+    "fill:red;background:#fff;transform:none;marker:None;stroke:NONE;stroke-linecap:round",
+  )
+  expect rows_of("<rect width='2' height='1' style='{written}'/>")[0] == "rr...."
+}
+
 test "the page is fitted and centered, and what's off it is left out" {
   page = each("viewBox='10 10 50 50'", "width='1in' height='25.4mm'")
   expect rows_of_file("<svg {page}><rect x='-99' width='999' height='999'/></svg>")[3] == ".####."
@@ -53,6 +65,8 @@ test "what the file doesn't show isn't drawn" {
     "<defs><rect width='6' height='4'/></defs>",
     "<g style='display:none'><text>sketch</text></g>",
     "<rect width='6' height='4' fill='none'/>",
+    "<rect width='6' height='4' style='r:9;Display:NONE'/>",
+    "<rect width='6' height='4' visibility='Hidden'/>",
     "<g visibility='hidden'><rect width='6' height='4'/></g>",
     "<sodipodi:namedview/><title>Coil</title>",
     "<svg:rect xmlns:svg='other' width='6' height='4'/>",
@@ -78,6 +92,14 @@ test "what can't be drawn is refused, with its line" {
     "<s:style xmlns:s='{svg_namespace}'/>",
     "<s:text xmlns:s='{svg_namespace}'>Hello</s:text>",
     "<undeclared:layer><circle r='1'/></undeclared:layer>",
+    "<circle style='r:2px'/>",
+    "<circle r='1' style='translate:2px'/>",
+    "<circle r='1' style='fill red'/>",
+    "<circle r='1' style='background:navy'/>",
+    "<circle r='1' style='display:none;display:odd'/>",
+    "<circle r='1' visibility='odd'/>",
+    "<circle r='1' fill-rule='odd'/>",
+    "<circle r='1' systemLanguage='fr'/>",
     "<circle r='-1'/>",
     "<circle r='big'/>",
     "<circle r='1e300'/>",

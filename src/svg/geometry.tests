@@ -41,6 +41,7 @@ test "transforms apply from right to left" {
   (text, x, y) = each(
     ("", 1.0, 2.0),
     ("translate(10) scale(2, 3)", 12.0, 6.0),
+    ("scale(2) translate(10 20)", 22.0, 44.0),
     ("rotate(90 1 1)", 0.0, 1.0),
     ("skewX(45)", 3.0, 2.0),
     ("skewY (45)", 1.0, 3.0),
