@@ -23,6 +23,8 @@
   their neighbors, the last of them is dropped.
 - A detail is lost where none of its frame's strips holds a finest line's width of it, or where it's
   less than a finest line tall. Gaps between shapes count, but bare paper at the card's edge doesn't.
+- A shape or gap is lost whole, and reported whole, unless one of its frame's strips has a finest
+  line's width of it in a row, all of it at least a finest line tall. Its parts may be listed too.
 - The tip or neck of a shape that otherwise survives is reported only if it's 2 mm long or more, and
   wide enough to cover dots. A whole outline is reported however small it is.
 - Lost details are warnings. They aren't thickened or erased, and the run still succeeds.

@@ -1,6 +1,6 @@
 // Takes a card from what its maker asks for to what gets printed.
 import ./details { Detail, Limits }
-import ./drawing { Drawing }
+import ./drawing { Area, Drawing }
 import ./raster { Line, Raster }
 import ./reel { Differences, Reel, cut_to }
 import ./stripes { FrameCount, Stripes, candidates }
@@ -62,13 +62,19 @@ fn best_trial(choices: [Stripes], frames: [Raster], limits: Limits) -> Trial {
   best
 }
 
-// Adds what's too fine for the printer to what a frame loses to the stripes, largest first. A speck
-// that's found in two ways is listed once.
-fn all_lost(narrow: [Detail], frame: Raster, drawing: Drawing, limits: Limits) -> List<Detail> {
+// Returns all that a frame loses, largest first. A speck that's found in two ways is listed once.
+fn Trial.all_lost(
+  self,
+  place: Size,
+  frame: Raster,
+  drawing: Drawing,
+  limits: Limits,
+) -> List<Detail> {
+  whole = details.lost_whole(frame, place, @stripes, limits.line)
   unseen = drawing.between_dots().map(area => Detail { cause: :too_fine, area, dots: 0 })
-  var found = narrow + details.too_flat(frame, limits) + unseen
+  var found = @lost[place] + details.too_flat(frame, limits) + whole + unseen, listed = Set<Area>()
   found.sort_by(detail => (-detail.dots, detail.area.down.start, detail.area.across.start))
-  found.dedup_by(detail => detail.area)
+  found.retain(detail => listed.add(detail.area))
   found
 }
 
@@ -127,7 +133,7 @@ pub fn Design.new(request: Request, drawings: [Drawing]) -> Design {
 
   best = best_trial(choices, frames, limits)
   lost = List.filled_by(frames.size, place => {
-    all_lost(best.lost[place], frames[place], drawings[reel.kept[place]], limits)
+    best.all_lost(place, frames[place], drawings[reel.kept[place]], limits)
   })
 
   picture = raster.interleave(frames, best.stripes, card)

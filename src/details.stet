@@ -111,3 +111,94 @@ pub fn too_flat(frame: Raster, limits: Limits) -> List<Detail> {
     dots: patch.dots,
   })
 }
+
+// Returns whether a run's color goes on across all of `columns` in some row, with each of those
+// dots in a run that's at least `line` tall.
+fn is_bold_across(columns: [Line], run: Run, line: Dots) -> Bool {
+  if run.end - run.start < line { return false }
+  var rows: List<Span> = [Span { start: run.start, end: run.end }]
+  for column in columns {
+    for span in replace(edit rows, []) {
+      for other in column.runs[column.runs.partition_point(above => above.end <= span.start)..] {
+        if other.start >= span.end { break }
+        if other.color != run.color or other.end - other.start < line { continue }
+        rows.push(Span { start: max(span.start, other.start), end: min(span.end, other.end) })
+      }
+    }
+
+    if rows.is_empty() { return false }
+  }
+
+  true
+}
+
+// Dots of one color that touch. `is_bold` says that the printer can make some piece of them, and
+// `is_spared` that one of the frame's strips has such a piece, or that they're the card's margin.
+data Blob { area: Area, dots: Int = 0, is_bold: Bool = false, is_spared: Bool = false }
+
+fn Blob.joined(self, other: Blob) -> Blob {
+  Blob {
+    area: Area {
+      across: @area.across.joined(other.area.across),
+      down: @area.down.joined(other.area.down),
+    },
+    dots: @dots + other.dots,
+    is_bold: @is_bold or other.is_bold,
+    is_spared: @is_spared or other.is_spared,
+  }
+}
+
+// Returns the shapes and gaps that are lost whole. The searches above miss some, such as a small
+// cross of hairlines, since each search takes one arm for the tip of the other.
+pub fn lost_whole(frame: Raster, place: Size, stripes: Stripes, line: Dots) -> List<Detail> {
+  columns = frame.columns
+  picture_width = columns.size / stripes.strip * stripes.strip
+
+  // `ids` has the blob of each run in the latest column. Blobs that meet later are joined at the
+  // end.
+  var blobs = List<Blob>(), sets = graph.UnionFind.new(), ids = List<Int?>()
+  for x, column in columns {
+    left = replace(edit ids, List.filled(column.runs.size, none))
+    if x > 0 {
+      for_each_contact(columns[x - 1], column, (left_at, at) => {
+        id = left[left_at] else panic("each earlier run has a blob")
+        if ids[at] is some(known) { _ = sets.union(known, id) } else { ids[at] = id }
+      })
+    }
+
+    across = Span { start: x, end: x + 1 }
+    is_in_strip =
+      x < picture_width and stripes.catches(place, Span { start: x, end: x + line }, line)
+    for at, run in column.runs {
+      area = Area { across, down: Span { start: run.start, end: run.end } }
+      id = ids[at] else blobs.size
+      if id == blobs.size { blobs.push(Blob { area }) }
+      ids[at] = id
+
+      edit blob = blobs[id]
+      is_news = if is_in_strip { not blob.is_spared } else { not blob.is_bold }
+      is_bold =
+        is_news and x + line <= columns.size and is_bold_across(columns[x + 1..x + line], run, line)
+      is_edge =
+        is_margin(run, column) or (run.color == raster.paper and (x == 0 or x + 1 == columns.size))
+      blob = blob.joined(Blob {
+        area,
+        dots: area.down.size(),
+        is_bold,
+        is_spared: is_edge or (is_bold and is_in_strip),
+      })
+    }
+  }
+
+  var merged = Map<Int, Blob>()
+  for id, blob in blobs {
+    root = sets.find(id)
+    merged[root] = merged.get(root)?.joined(blob) else blob
+  }
+
+  merged.values().filter(blob => not blob.is_spared).map(blob => Detail {
+    cause: if blob.is_bold { :hidden } else { :too_fine },
+    area: blob.area,
+    dots: blob.dots,
+  })
+}

@@ -49,6 +49,24 @@ test "a level hairline is too fine to print" {
   expect describe(too_flat(frame, Limits { line: 2, noticeable: 3 })) == ["too_fine 0..4 1..2"]
 }
 
+fn whole(rows: [Text], place: Size = 0) -> List<Text> {
+  describe(lost_whole(from_rows(rows), place, thirds, 2))
+}
+
+test "a cross of hairlines is lost whole, though each arm holds up the other" {
+  cross: List<Text> = [".......#....", "......###...", ".......#...."]
+  expect narrow(cross, line: 2).is_empty()
+  expect too_flat(from_rows(cross), Limits { line: 2, noticeable: 3 }).is_empty()
+  expect whole(cross) == ["too_fine 6..9 0..3"]
+}
+
+test "a shape survives by one printable piece in its own strips" {
+  flag: List<Text> = ["..##...#", "..######"]
+  expect whole(flag) == ["hidden 2..8 0..2"]
+  expect whole(flag, place: 1).is_empty()
+  expect whole(["#.......", "##......", ".#......"]).is_empty()
+}
+
 type Coordinate = Int where 0 <= it < 12
 
 test "ink that joins nothing visible is always reported" (inked: List<(Coordinate, Coordinate)>) {

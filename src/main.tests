@@ -105,6 +105,14 @@ test "each lost detail is reported once, under its own frame's name" with scenar
   })
 }
 
+test "a small cross of hairlines is reported" with scenarios {
+  with_tool(() => {
+    write_file("cross", drawing_of("<path d='M2 4h7v1H2zM5 1h1v7H5z'/>"))
+    expect run_command("cross d {small_card} --pitch 0.4").stdout
+      .ends_with("  cross: 0.7 x 0.7 mm at 0.2 across, 0.1 down is finer than the printer's line\n")
+  })
+}
+
 test "a long list of details is cut short, but all are ringed" with scenarios {
   specks = List.filled_by(7, at => "M{4 * at + 2} 2h2v2h-2z").join("")
   with_tool(() => {
