@@ -1,6 +1,10 @@
 // These tests run the real main on a simulated machine. At 254 dpi, a dot is a tenth of a
 // millimeter.
+import random
 import server/scenarios { CommandResult, read_file, run_command, write_file }
+import ./model { Bounds, Grid, Setup }
+import ./sketches { Ink, to_rows }
+import ./svg/tags
 
 const small_card = "--card 1.3x1 --dpi 254 --line 0.2 -o out"
 
@@ -162,4 +166,157 @@ test "a disk that fills up leaves the old sheets" with scenarios {
     expect run_command("a b c {small_card} --pitch 0.6").exit_code == 3
     expect saved("picture.svg") == before
   })
+}
+
+// The drawn cards are 20 by 9 dots at 50 dpi, where a dot is 0.508 mm and 2 mm takes four.
+const drawn_card = Card { width: 20, height: 9 }
+
+fn at_50_dpi(dots: Int) -> Length { Length { microns: dots * 508 } }
+
+// The ways that a file can give a rectangle.
+type Spelling = plain | prefixed | styled | moved
+
+data Block { x: Across, y: Down, width: Extent, height: Extent, ink: Ink, spelling: Spelling }
+type Across = Int where 0 <= it < 20
+type Down = Int where 0 <= it < 9
+type Extent = Int where 1 <= it <= 7
+type Blocks = List<Block> where it.size <= 7
+type Film = List<(Ink, Blocks)> where 2 <= it.size <= 5  // Each frame's background and blocks.
+type Few = Int where 1 <= it <= 3
+type Spare = Int where 0 <= it <= 8
+
+fn Block.tag(self) -> Text {
+  (corner, size, color) = ("x='{@x}' y='{@y}'", "width='{@width}' height='{@height}'", @ink.name)
+  match @spelling {
+    :plain => "<rect {corner} {size} fill='{color}'/>"
+    :prefixed => "<s:rect {corner} {size} fill='{color}'/>"
+    :styled => "<rect {corner} {size} fill='none' style='/* ink */ FILL: {color}'/>"
+    :moved => "<g fill='{color}' transform='translate({@x} {@y})'><rect {size}/></g>"
+  }
+}
+
+fn file_of(background: Ink, blocks: Blocks) -> Text {
+  """
+    <svg xmlns:s="http://www.w3.org/2000/svg" viewBox="0 0 20 9">
+    <rect width="20" height="9" fill="{background.name}"/>{blocks.map(block => block.tag()).join("")}
+    </svg>
+    """
+}
+
+fn grid_of(background: Ink, blocks: Blocks) -> Grid {
+  List.filled_by(
+    9,
+    y => List
+      .filled_by(20, x => {
+        top = blocks.last_where(
+          block => 0 <= x - block.x < block.width and 0 <= y - block.y < block.height
+        )
+        "{Char((top?.ink else background).mark)}"
+      })
+      .join(""),
+  )
+}
+
+// Returns what's ringed in each panel of details.svg. On these cards, a ring stands off by 2 dots.
+fn ringed(sheet: Str) -> List<List<Bounds>> {
+  var panels = List<List<Bounds>>()
+  for tag in tags.parse(sheet) {
+    if tag.name == "text" { panels.push([]) }
+    if tag.name != "rect" { continue }
+    [x, y, width, height] = ["x", "y", "width", "height"].filter_map(
+      name => tag.attributes.get(name)?.to_int()
+    ) else panic("a ring has a corner and a size")
+    panels[panels.size - 1].push(Bounds {
+      left: x + 2,
+      top: y + 2,
+      right: x + width - 2,
+      bottom: y + height - 2,
+    })
+  }
+
+  panels
+}
+
+// Checks that the report lists what's ringed, under the name of the frame that loses it.
+fn check_listed(said: Str, name: Str, rings: [Bounds]) {
+  listed = said.lines().filter_map(line => line.strip_prefix("  {name}: "))
+  expect listed.size == min(rings.size, 6)
+  if rings.size > 5 { expect listed[5] == "and {rings.size - 5} more" }
+  for at, ring in rings.first_items(5) {
+    dots =
+      listed[at].words().filter_map(word => word.to_float()).map(number => (number / 0.508).round())
+    expect dots
+      == [ring.right - ring.left, ring.bottom - ring.top, ring.left, ring.top].map(n => F64(n))
+  }
+}
+
+// Runs the command on the frames' files, and compares all that it says and saves with the model.
+fn check_card(film: [(Ink, Blocks)], line: Few, pitch: Int) {
+  names = List.filled_by(film.size, frame => "f{frame}")
+  grids = film.map(((background, blocks)) => grid_of(background, blocks))
+  for at, (background, blocks) in film { write_file(names[at], file_of(background, blocks)) }
+  lengths =
+    "--card {at_50_dpi(20)}x{at_50_dpi(9)} --line {at_50_dpi(line)} --pitch {at_50_dpi(pitch)}"
+  outcome = run_command("{names.join(" ")} {lengths} --dpi 50 -o out")
+  expect outcome.exit_code == 0
+
+  said = outcome.stdout
+  (kept, dropped) = model.cut(grids, pitch / line)
+  expect said.contains("Frames:  {kept.map(frame => names[frame]).join(", ")}\n")
+  expect said.contains("Dropped: {dropped.map(frame => names[frame]).join(", then ")} (")
+    == (dropped != [])
+
+  strip =
+    said.cut('(').1?.words().first()?.to_int() else panic("the report gives the strips' width")
+  expect line <= strip <= pitch / kept.size
+  picture = to_rows(frame.parse(saved("picture.svg"), drawn_card).render(drawn_card))
+  for y, row in picture {
+    for x, mark in row.bytes {
+      expect mark
+        == if x < 20 / strip * strip { grids[kept[x / strip % kept.size]][y][x] } else { '.' }
+    }
+  }
+
+  sheet = saved("details.svg")
+  panels = ringed(sheet)
+  expect panels.size == kept.size
+  for place, rings in panels {
+    (grid, setup) =
+      (grids[kept[place]], Setup { strip, frames: kept.size, place, line, noticeable: 4 })
+    expect model.vanished(grid, setup).all(shape => rings.has(shape))
+    expect Set.of(rings) == model.lost(grid, setup) and Set.of(rings).size == rings.size
+    expect sheet.contains("Frame {kept[place] + 1}: {rings.size} lost")
+    check_listed(said, names[kept[place]], rings)
+  }
+
+  total = panels.sum(rings => rings.size)
+  expect said.contains(
+    if total == 0 { "Details: none found" } else { "Details: {total} too narrow" }
+  )
+}
+
+test "from files to report, a card is what the model says" (film: Film, line: Few, spare: Spare)
+    with scenarios {
+  scenarios.run(main, autostart: false, () => check_card(film, line, 2 * line + spare))
+}
+
+// Drawn lists lean toward few blocks and small numbers, so these fill every frame evenly.
+test "so is a crowded card" (seed: u32, line: Few, spare: Spare) with scenarios {
+  var rng = random.new(seed)
+  film: List<(Ink, Blocks)> = List.filled_by(
+    5,
+    _ => (
+      Ink.all[rng.below(3)],
+      List.filled_by(7, _ => Block {
+        x: rng.below(20),
+        y: rng.below(9),
+        width: 1 + rng.below(7),
+        height: 1 + rng.below(7),
+        ink: Ink.all[rng.below(3)],
+        spelling: Spelling.all[rng.below(4)],
+      }),
+    ),
+  )
+
+  scenarios.run(main, autostart: false, () => check_card(film, line, 2 * line + spare))
 }

@@ -1,0 +1,143 @@
+// A slow, plain account of a card, written from NOTES.md. It works a dot at a time on the marks of
+// `sketches.Ink`, and calls none of the program's code.
+
+// A picture, with a character for each dot.
+pub type Grid = List<Text>
+
+// Columns `left` up to `right`, and rows `top` up to `bottom`.
+pub data Bounds { left: Int, top: Int, right: Int, bottom: Int }
+
+// All in dots. `place` is the frame's position among the `frames` that were kept.
+pub data Setup { strip: Int, frames: Int, place: Int, line: Int, noticeable: Int }
+
+type Dot = (Int, Int)
+
+fn mark(grid: Grid, x: Int, y: Int) -> u8? { grid.get(y)?.get(x) }
+
+fn all_dots(grid: Grid) -> List<Dot> {
+  List.filled_by(grid.size * grid[0].size, at => (at % grid[0].size, at / grid[0].size))
+}
+
+table light(mark: u8) -> [Int; 3] {
+  '.'  => [255, 255, 255]
+  'r'  => [255, 0, 0]
+  else => [0, 0, 0]
+}
+
+fn unlikeness(a: Grid, b: Grid) -> Int {
+  all_dots(a).sum(((x, y)) => [0, 1, 2].sum(at => (light(a[y][x])[at] - light(b[y][x])[at]).abs()))
+}
+
+// Returns the frames that are kept, and the others in the order that they go.
+pub fn cut(grids: [Grid], room: Int) -> (List<Int>, List<Int>) {
+  var kept = List.filled_by(grids.size, frame => frame), dropped = List<Int>()
+  while kept.size > room {
+    ring = (kept.last_items(1) + kept + kept.first_items(1)).map(frame => grids[frame])
+    ranks = List.filled_by(kept.size, at => {
+      (unlikeness(ring[at], ring[at + 1]) + unlikeness(ring[at + 1], ring[at + 2]), -at)
+    })
+
+    dropped.push(kept.remove(-ranks.sorted()[0].1))
+  }
+
+  (kept, dropped)
+}
+
+// Returns the dots that touch one, if only at a corner, and have its color.
+fn neighbors(grid: Grid, dot: Dot) -> List<Dot> {
+  around = List.filled_by(9, at => (dot.0 + at % 3 - 1, dot.1 + at / 3 - 1))
+  around.filter(((x, y)) => mark(grid, x, y) == mark(grid, dot.0, dot.1))
+}
+
+// Sorts some of the dots into groups of one color that touch.
+fn groups(grid: Grid, dots: [Dot]) -> List<List<Dot>> {
+  var left = Set.of(dots), found = List<List<Dot>>()
+  for first in dots {
+    if not left.swap_remove(first) { continue }
+    var group: List<Dot> = [first], at = 0
+    while at < group.size {
+      for next in neighbors(grid, group[at]) {
+        if left.swap_remove(next) { group.push(next) }
+      }
+
+      at += 1
+    }
+
+    found.push(group)
+  }
+
+  found
+}
+
+fn bounds(group: [Dot]) -> Bounds {
+  (xs, ys) = (group.map(dot => dot.0).sorted(), group.map(dot => dot.1).sorted())
+  Bounds { left: xs[0], top: ys[0], right: xs[xs.size - 1] + 1, bottom: ys[ys.size - 1] + 1 }
+}
+
+// Returns the unbroken stretch of a dot's color, in the direction of `step` and against it.
+fn stretch(grid: Grid, dot: Dot, step: Dot) -> List<Dot> {
+  var found: List<Dot> = [dot]
+  for sign in [1, -1] {
+    var x = dot.0 + sign * step.0, y = dot.1 + sign * step.1
+    while mark(grid, x, y) == mark(grid, dot.0, dot.1) {
+      found.push((x, y))
+      x += sign * step.0
+      y += sign * step.1
+    }
+  }
+
+  found
+}
+
+fn is_margin(grid: Grid, dots: [Dot], step: Dot) -> Bool {
+  dots.any(((x, y)) => {
+    grid[y][x] == '.'
+      and (mark(grid, x - step.0, y - step.1) is none or mark(grid, x + step.0, y + step.1) is none)
+  })
+}
+
+// Returns whether one of the frame's strips has a line's width of these dots, all of one row.
+fn is_held(grid: Grid, dots: [Dot], setup: Setup) -> Bool {
+  strips = List.filled_by(grid[0].size / setup.strip, strip => strip)
+  strips.any(strip => {
+    strip % setup.frames == setup.place
+      and dots.count(dot => dot.0 / setup.strip == strip) >= setup.line
+  })
+}
+
+// Returns the parts that are lost in one direction, except for short tips and necks.
+fn lost_parts(grid: Grid, step: Dot, setup: Setup, survives: fn([Dot]) -> Bool) -> List<Bounds> {
+  lost = all_dots(grid).filter(dot => {
+    run = stretch(grid, dot, step)
+    not is_margin(grid, run, step) and not survives(run)
+  })
+
+  groups(grid, lost).filter_map(group => {
+    box = bounds(group)
+    length = if step.0 == 1 { box.bottom - box.top } else { box.right - box.left }
+    is_tip = group.any(dot => neighbors(grid, dot).any(next => not group.has(next)))
+    if is_tip and length < setup.noticeable { none } else { box }
+  })
+}
+
+// Returns the shapes and gaps of which the card shows nothing that the printer can make.
+pub fn vanished(grid: Grid, setup: Setup) -> List<Bounds> {
+  groups(grid, all_dots(grid))
+    .filter(shape => {
+      tall = Set.of(shape.filter(dot => stretch(grid, dot, (0, 1)).size >= setup.line))
+      shows = tall.any(((x, y)) => {
+        piece = List.filled_by(setup.line, at => (x + at, y))
+        piece.all(dot => tall.has(dot)) and is_held(grid, piece, setup)
+      })
+
+      not shows and not is_margin(grid, shape, (1, 0)) and not is_margin(grid, shape, (0, 1))
+    })
+    .map(shape => bounds(shape))
+}
+
+// Returns all that should be reported of a frame.
+pub fn lost(grid: Grid, setup: Setup) -> Set<Bounds> {
+  narrow = lost_parts(grid, (1, 0), setup, run => is_held(grid, run, setup))
+  flat = lost_parts(grid, (0, 1), setup, run => run.size >= setup.line)
+  Set.of(narrow + flat + vanished(grid, setup))
+}
