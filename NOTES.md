@@ -30,7 +30,8 @@
 - Lost details are warnings. They aren't thickened or erased, and the run still succeeds.
 - The card's size is rounded down to whole dots. What's left at its right edge after the last whole
   strip stays blank.
-- White is bare paper. What's off a frame's page, or hidden in its file, isn't printed.
+- White is bare paper. What's off a frame's page, or hidden in its file, isn't printed. A page that
+  would be thinner than a dot is refused.
 - A tag is SVG if its namespace is, whatever its prefix, or if it has none. Other tags are an
   editor's data, and are passed over.
 - A frame is refused if it has a script, an animation, default attributes, an entity that isn't

@@ -17,8 +17,11 @@ pub data Shape { outlines: List<Outline>, color: Color, rule: FillRule }
 // A rectangle of dots.
 pub data Area { across: Span, down: Span }
 
-// Later shapes cover earlier ones. Only what's on the `page`, which lies within the card, shows.
-pub data Drawing { page: Area, shapes: List<Shape> }
+// Where a frame's page lies on the card: its corners, and the dots between them.
+pub type Page { low: Point, high: Point, pub readonly dots: Area }
+
+// Later shapes cover earlier ones. Only what's on the page shows.
+pub data Drawing { page: Page, shapes: List<Shape> }
 
 // Where an edge crosses the middle of a column. `y` is the first dot below it, and `turn` is 1 for
 // an edge that heads right, or else -1.
@@ -36,10 +39,9 @@ fn Area.part_between(self, low: Point, high: Point) -> Area {
   }
 }
 
-// Returns the card's dots that lie between two corners.
-pub fn Area.between(top_left: Point, bottom_right: Point, card: Card) -> Area {
+pub fn Page.new(low: Point, high: Point, card: Card) -> Page {
   (across, down) = (Span { start: 0, end: card.width }, Span { start: 0, end: card.height })
-  Area { across, down }.part_between(top_left, bottom_right)
+  Page { low, high, dots: Area { across, down }.part_between(low, high) }
 }
 
 // Returns the crossings column by column, from the top down.
@@ -85,16 +87,16 @@ fn Shape.for_each_run(self, page: Area, visit: fn(Int, Run)) {
 pub fn Drawing.render(self, card: Card) -> Raster {
   var picture = Raster.blank(card)
   for shape in @shapes {
-    shape.for_each_run(@page, (x, run) => picture.columns[x].paint(run))
+    shape.for_each_run(@page.dots, (x, run) => picture.columns[x].paint(run))
   }
 
   picture
 }
 
-// Returns whether a straight edge passes among the centers of the area's dots.
-fn Area.is_crossed(self, from: Point, to: Point) -> Bool {
-  low = vec2(F64(@across.start) + 0.5, F64(@down.start) + 0.5)
-  high = vec2(F64(@across.end) - 0.5, F64(@down.end) - 0.5)
+// Returns whether a straight edge comes onto the page, by more than a rounding error.
+fn Page.is_crossed(self, from: Point, to: Point) -> Bool {
+  slack = vec2(1.0e-6, 1.0e-6)
+  (low, high) = (@low + slack, @high - slack)
   overlap = from.max(to).min(high) - from.min(to).max(low)
   corners = [low, high, vec2(low.x, high.y), vec2(high.x, low.y)]
   sides = corners.map(corner => (to - from).cross(corner - from))
@@ -103,7 +105,7 @@ fn Area.is_crossed(self, from: Point, to: Point) -> Bool {
 }
 
 // Returns the dots around an outline, unless it's off the page or has no inside at all.
-fn surroundings(outline: Outline, page: Area) -> Area? {
+fn surroundings(outline: Outline, page: Page) -> Area? {
   first = try outline.first()
   var low = first, high = first, is_on_page = false, has_inside = false
   for at, from in outline {
@@ -115,7 +117,7 @@ fn surroundings(outline: Outline, page: Area) -> Area? {
   }
 
   if not (is_on_page and has_inside) { return none }
-  page.part_between(low - vec2(0.5, 0.5), high + vec2(0.5, 0.5))
+  page.dots.part_between(low - vec2(0.5, 0.5), high + vec2(0.5, 0.5))
 }
 
 fn Shape.covers_a_dot(self, page: Area) -> Bool {
@@ -128,10 +130,10 @@ fn Shape.covers_a_dot(self, page: Area) -> Bool {
 pub fn Drawing.between_dots(self) -> List<Area> {
   var found = List<Area>()
   for shape in @shapes {
-    shows = shape.covers_a_dot(@page)
+    shows = shape.covers_a_dot(@page.dots)
     for outline in shape.outlines {
       alone = Shape { outlines: [outline], color: shape.color, rule: shape.rule }
-      if shows and alone.covers_a_dot(@page) { continue }
+      if shows and alone.covers_a_dot(@page.dots) { continue }
       found.push(surroundings(outline, @page) else continue)
     }
   }

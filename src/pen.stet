@@ -82,9 +82,11 @@ pub fn Pen.cubic_to(edit self, first: Point, second: Point, end: Point) {
   (a, b, c, d) = (@on_card(@position), @on_card(first), @on_card(second), @on_card(end))
   if @current.is_empty() { @current.push(a) }
 
-  // Wang's formula gives the number of equal pieces that stay within the tolerance.
+  // Wang's formula gives the number of equal pieces that stay within the tolerance. With fewer than
+  // three, a very slim shape could come out with no inside, and be lost without a warning.
   bend = max((a - b * 2.0 + c).length(), (b - c * 2.0 + d).length())
-  pieces = (0.75 * bend / tolerance).sqrt().ceil().to_int() else panic("the points are in reach")
+  needed = (0.75 * bend / tolerance).sqrt().ceil().to_int() else panic("the points are in reach")
+  pieces = max(needed, 3)
   for piece in 1..pieces {
     t = F64(piece) / F64(pieces)
     s = 1.0 - t

@@ -1,6 +1,6 @@
 import vectors { vec2 }
 import ./design { Request }
-import ./drawing { Area, Drawing, Shape }
+import ./drawing { Drawing, Page, Shape }
 import ./sketches { Ink, to_rows }
 import ./svg/frame
 import ./svg/geometry
@@ -35,7 +35,7 @@ fn drawing_of(triangle: Triangle) -> Drawing {
     rule: :nonzero,
   }
 
-  Drawing { page: Area.between(vec2(0.0, 0.0), vec2(41.0, 6.0), card), shapes: [shape] }
+  Drawing { page: Page(vec2(0.0, 0.0), vec2(41.0, 6.0), card), shapes: [shape] }
 }
 
 // Reads a sheet back from its SVG, dot for dot.

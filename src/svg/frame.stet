@@ -3,7 +3,7 @@
 import colors
 import scan
 import vectors { vec2 }
-import /src/drawing { Area, Drawing, FillRule, Point, Shape }
+import /src/drawing { Drawing, FillRule, Page, Point, Shape }
 import /src/pen { Arc, Pen, TooFarOut, Transform }
 import /src/raster { Color }
 import /src/units { Card }
@@ -269,6 +269,10 @@ pub fn parse(text: Str, card: Card) -> Drawing {
   scale = min(room.x / view.x, room.y / view.y)
   margin = (room - view * scale) * 0.5
   to_card = Transform { ..Transform.scaling(scale, scale), origin: margin - corner * scale }
+  page = Page(margin, room - margin, card)
+  if page.dots.across.size() <= 0 or page.dots.down.size() <= 0 {
+    fail scan.new(text).error_at(all[0].offset, "the page would be thinner than a dot on this card")
+  }
 
   var contexts: List<Context?> = [Context { to_card, paint: initial_paint }], shapes = List<Shape>()
   for tag in all {
@@ -285,5 +289,5 @@ pub fn parse(text: Str, card: Card) -> Drawing {
     })
   }
 
-  Drawing { page: Area.between(margin, room - margin, card), shapes }
+  Drawing { page, shapes }
 }

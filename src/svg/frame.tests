@@ -107,6 +107,21 @@ test "what can't be drawn is refused, with its line" {
   expect rows_of(body) fails scan.ParseError { line: 2, .. }
 }
 
+test "a shape that falls between the dots is found, however slim and wherever it is" {
+  (page, shape) = each(
+    ("0 0 6 4", "<rect width='.3' height='4'/>"),
+    ("0 0 6 4", "<path d='M1 1.2q1 .01 2 0z'/>"),
+    ("0 0 6 4", "<path d='M1 1.2c0 .001 .01-.001 .01 0z'/>"),
+    ("0 0 4.8 4", "<rect x='.1' width='.1' height='4'/>"),
+  )
+  expect parse("<svg viewBox='{page}'>{shape}</svg>", card).between_dots().size == 1
+}
+
+test "a page that would fall between the dots is refused" {
+  file = "<svg viewBox='{each("0 0 60 1", "0 0 1 60")}'><rect x='-9' y='-9' width='99' height='99'/></svg>"
+  expect rows_of_file(file) fails scan.ParseError { .. }
+}
+
 test "a file needs to be an SVG with a size" {
   text = each(
     "",
