@@ -27,6 +27,8 @@
   line's width of it in a row, all of it at least a finest line tall. Its parts may be listed too.
 - The tip or neck of a shape that otherwise survives is reported only if it's 2 mm long or more, and
   wide enough to cover dots. A whole outline is reported however small it is.
+- An outline that others hide until it's under a dot wide is reported if that sliver is at the middle
+  of one of its edges (about eight are tried), and no edge's middle shows in the dots.
 - Lost details are warnings. They aren't thickened or erased, and the run still succeeds.
 - The card's size is rounded down to whole dots. What's left at its right edge after the last whole
   strip stays blank.

@@ -3,6 +3,7 @@ import ./details { Detail, Limits }
 import ./drawing { Area, Drawing }
 import ./raster { Line, Raster }
 import ./reel { Differences, Reel, cut_to }
+import ./slivers
 import ./stripes { FrameCount, Stripes, candidates }
 import ./units { Card, CardSize, Dots, Dpi, Length }
 
@@ -71,7 +72,8 @@ fn Trial.all_lost(
   limits: Limits,
 ) -> List<Detail> {
   whole = details.lost_whole(frame, place, @stripes, limits.line)
-  unseen = drawing.between_dots().map(area => Detail { cause: :too_fine, area, dots: 0 })
+  missed = drawing.between_dots() + slivers.find(drawing, frame)
+  unseen = missed.map(area => Detail { cause: :too_fine, area, dots: 0 })
   var found = @lost[place] + details.too_flat(frame, limits) + whole + unseen, listed = Set<Area>()
   found.sort_by(detail => (-detail.dots, detail.area.down.start, detail.area.across.start))
   found.retain(detail => listed.add(detail.area))

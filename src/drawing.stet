@@ -44,6 +44,11 @@ pub fn Page.new(low: Point, high: Point, card: Card) -> Page {
   Page { low, high, dots: Area { across, down }.part_between(low, high) }
 }
 
+// Returns the page's dots that lie between two corners, or within `margin` of that.
+pub fn Page.dots_around(self, low: Point, high: Point, margin: F64) -> Area {
+  @dots.part_between(low - vec2(margin, margin), high + vec2(margin, margin))
+}
+
 // Returns the crossings column by column, from the top down.
 fn crossings(outlines: [Outline], page: Area) -> List<Crossing> {
   var found = List<Crossing>()
@@ -64,7 +69,7 @@ fn crossings(outlines: [Outline], page: Area) -> List<Crossing> {
   found
 }
 
-fn FillRule.is_inside(self, winding: Int) -> Bool {
+pub fn FillRule.is_inside(self, winding: Int) -> Bool {
   match self {
     :nonzero => winding != 0
     :evenodd => winding % 2 != 0
@@ -104,6 +109,8 @@ fn Page.is_crossed(self, from: Point, to: Point) -> Bool {
   overlap.x >= 0.0 and overlap.y >= 0.0 and straddles
 }
 
+pub fn Page.has(self, point: Point) -> Bool { @is_crossed(point, point) }
+
 // Returns the dots around an outline, unless it's off the page or has no inside at all.
 fn surroundings(outline: Outline, page: Page) -> Area? {
   first = try outline.first()
@@ -117,7 +124,7 @@ fn surroundings(outline: Outline, page: Page) -> Area? {
   }
 
   if not (is_on_page and has_inside) { return none }
-  page.dots.part_between(low - vec2(0.5, 0.5), high + vec2(0.5, 0.5))
+  page.dots_around(low, high, 0.5)
 }
 
 fn Shape.covers_a_dot(self, page: Area) -> Bool {

@@ -117,6 +117,17 @@ test "a small cross of hairlines is reported" with scenarios {
   })
 }
 
+test "a hairline that a later shape leaves is reported" with scenarios {
+  with_tool(() => {
+    write_file(
+      "border",
+      drawing_of("<path d='M1.8 1.8h8.4v6.4H1.8z'/><path d='M2 2h8v6H2z' fill='white'/>"),
+    )
+    expect run_command("border d {small_card} --pitch 0.4").stdout
+      .ends_with("  border: 1 x 0.8 mm at 0.1 across, 0.1 down is finer than the printer's line\n")
+  })
+}
+
 test "a long list of details is cut short, but all are ringed" with scenarios {
   specks = List.filled_by(7, at => "M{4 * at + 2} 2h2v2h-2z").join("")
   with_tool(() => {

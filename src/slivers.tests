@@ -1,0 +1,70 @@
+import vectors { vec2 }
+import ./drawing { FillRule, Page, Shape }
+import ./sketches { Ink }
+import ./units { Card }
+
+const card = Card { width: 20, height: 10 }
+
+fn square(left: F64, top: F64, side: F64) -> Outline {
+  [vec2(left, top), vec2(left + side, top), vec2(left + side, top + side), vec2(left, top + side)]
+}
+
+fn shape(outlines: List<Outline>, ink: Ink) -> Shape {
+  Shape { outlines, color: ink.color, rule: :evenodd }
+}
+
+fn drawing_of(shapes: List<Shape>) -> Drawing {
+  Drawing { page: Page(vec2(0.0, 0.0), vec2(20.0, 10.0), card), shapes }
+}
+
+fn found_in(shapes: List<Shape>) -> Set<Text> {
+  drawn = drawing_of(shapes)
+  Set.of(find(drawn, drawn.render(card)).map(area => {
+    "{area.across.start}..{area.across.end} {area.down.start}..{area.down.end}"
+  }))
+}
+
+const outer = square(1.8, 1.8, 6.4)
+const inner = square(2.0, 2.0, 6.0)
+
+test "a hairline that's left around a later shape is found" {
+  expect found_in([shape([outer], :red), shape([inner], each(Ink.white, Ink.black))])
+    .has("1..9 1..9")
+}
+
+test "a hairline ring is found, even as part of a larger shape" {
+  expect found_in([shape([square(12.0, 2.0, 6.0), outer, inner], :black)]).has("1..9 1..9")
+}
+
+type Place = Int where -2 <= it <= 20
+type Side = Int where 1 <= it <= 12
+
+test "squares of whole dots leave no sliver, however they hide each other" (
+  shapes: List<(List<(Place, Place, Side)>, Ink, FillRule)>,
+) {
+  drawn = shapes.map(((squares, ink, rule)) => Shape {
+    outlines: squares.map(((x, y, side)) => square(F64(x), F64(y), F64(side))),
+    color: ink.color,
+    rule,
+  })
+
+  expect found_in(drawn).is_empty()
+}
+
+test "the color at a dot's center is the one that it's rendered in" (
+  shapes: List<(List<List<(Place, Place)>>, Ink, FillRule)>,
+) {
+  // The small shift keeps every edge off the dots' centers.
+  drawn = drawing_of(shapes.map(((outlines, ink, rule)) => Shape {
+    outlines: outlines.map(corners => corners.map(((x, y)) => vec2(F64(x) + 0.001, F64(y)))),
+    color: ink.color,
+    rule,
+  }))
+
+  extents = extents_of(drawn)
+  for x, column in drawn.render(card).columns {
+    for y, color in sketches.dots(column) {
+      expect color_at(drawn, extents, vec2(F64(x) + 0.5, F64(y) + 0.5)) == color
+    }
+  }
+}
