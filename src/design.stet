@@ -2,7 +2,7 @@
 import ./details { Detail, Limits }
 import ./drawing { Area, Drawing }
 import ./raster { Line, Raster }
-import ./reel { Differences, Reel, cut_to }
+import ./reel { Differences, Reel, cut_to, measures }
 import ./slivers
 import ./stripes { FrameCount, Stripes, candidates }
 import ./units { Card, CardSize, Dots, Dpi, Length }
@@ -34,6 +34,20 @@ pub fn Request.card(self) -> Card {
 fn Request.max_pitch(self, card: Card) -> Size {
   wanted = @pitch?.dots_within(@dpi) else (card.width / fewest_slits)
   min(wanted, min(@slide.dots_within(@dpi), card.width))
+}
+
+// Says that one strip of each of so many frames fits, at the printer's finest line. This restates
+// the limits for the claims, in 25,400ths of a dot, and shares no code with `max_pitch`.
+spec fn has_room(request: Request, frames: Int) -> Bool {
+  Request { size, line, dpi, pitch, slide } = request
+  needed = frames * (line.microns * dpi).ceil_div(25_400) * 25_400
+  needed <= slide.microns * dpi
+    and needed <= size.width.microns * dpi
+    and if pitch is some(most) {
+      needed <= most.microns * dpi
+    } else {
+      40 * needed <= size.width.microns * dpi
+    }
 }
 
 // A pattern, and the details that each frame would lose to it.
@@ -92,6 +106,14 @@ pub type Design {
   // No strip is finer than the printer's line. An inch is 25,400 microns.
   claim @stripes.strip * 25_400 >= @request.line.microns * @request.dpi
 
+  // The card is the size that was asked for, rounded down to whole dots.
+  claim 0 <= @request.size.width.microns * @request.dpi - @card.width * 25_400 < 25_400
+  claim 0 <= @request.size.height.microns * @request.dpi - @card.height * 25_400 < 25_400
+
+  // Every frame has a strip on the card, and the overlay slides far enough to show them all.
+  claim @stripes.strip * @stripes.frames <= @card.width
+  claim @stripes.strip * @stripes.frames * 25_400 <= @request.slide.microns * @request.dpi
+
   // The picture is made of whole strips, and each shows its own frame.
   claim @frames.size == @stripes.frames and @reel.kept.size == @stripes.frames
   claim @picture.columns.size % @stripes.strip == 0
@@ -103,6 +125,9 @@ pub fn Design.new(request: Request, drawings: [Drawing]) -> Design {
   require FrameCount.of(drawings.size) is not none
   claim if succeeds { result.request == request }
 
+  // A card is refused only if it's less than a dot tall, or has no room for two frames.
+  claim succeeds == (request.size.height.microns * request.dpi >= 25_400 and has_room(request, 2))
+
   // The picture spans the card, short of less than a strip.
   claim if succeeds {
     0 <= result.card.width - result.picture.columns.size < result.stripes.strip
@@ -113,9 +138,20 @@ pub fn Design.new(request: Request, drawings: [Drawing]) -> Design {
     result.reel.kept.size + result.reel.dropped.size == drawings.size
   }
 
+  claim if succeeds { has_room(request, result.frames.size) }
   claim if succeeds and not result.reel.dropped.is_empty() {
-    (result.frames.size + 1) * request.line.dots_to_cover(request.dpi)
-      > request.max_pitch(result.card)
+    not has_room(request, result.frames.size + 1)
+  }
+
+  // The drops were decided by comparing these drawings, and the design's frames are the kept ones.
+  claim if succeeds {
+    measures(result.reel.differences, drawings.map(drawing => drawing.render(result.card)))
+  }
+
+  claim if succeeds {
+    every place, frame in result.reel.kept {
+      result.frames[place] == drawings[frame].render(result.card)
+    }
   }
 
   card = request.card()
