@@ -32,14 +32,14 @@ test "the picture and the overlay are saved at their true size" with scenarios {
       """)
     expect saved("picture.svg") == """
       <svg xmlns="http://www.w3.org/2000/svg" width="1.3mm" height="1mm"
-        viewBox="0 0 13 10" shape-rendering="crispEdges">
+        viewBox="0 0 13 10" preserveAspectRatio="none" shape-rendering="crispEdges">
       <path fill="#000000" d="M0 0h2v1h-2zM2 0h2v4h-2zM4 0h2v9h-2zM6 0h2v1h-2zM8 0h2v4h-2zM10 0h2v9h-2z"/>
       </svg>
 
       """
     expect saved("overlay.svg") == """
       <svg xmlns="http://www.w3.org/2000/svg" width="2.4mm" height="1mm"
-        viewBox="0 0 24 10" shape-rendering="crispEdges">
+        viewBox="0 0 24 10" preserveAspectRatio="none" shape-rendering="crispEdges">
       <path fill="#000000" d="M2 0h4v10h-4zM8 0h4v10h-4zM14 0h4v10h-4zM20 0h4v10h-4z"/>
       </svg>
 

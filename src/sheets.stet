@@ -31,14 +31,16 @@ fn ink_paths(picture: Raster) -> Text {
   paths.map((color, path) => filled_path(color, path)).join("\n")
 }
 
-// Wraps a sheet that's as tall as the card, to be printed at its true size.
+// Wraps a sheet that's as tall as the card, to be printed at its true size. Its width and height
+// are each rounded, so they're scaled apart, or the rounding of the height would stretch the
+// strips.
 fn for_print(design: Design, width: Int, body: Str) -> Text {
   height = design.card.height
   across = units.millimeters(width, design.request.dpi, 6)
   down = units.millimeters(height, design.request.dpi, 6)
   """
     <svg xmlns="http://www.w3.org/2000/svg" width="{across}mm" height="{down}mm"
-      viewBox="0 0 {width} {height}" shape-rendering="crispEdges">
+      viewBox="0 0 {width} {height}" preserveAspectRatio="none" shape-rendering="crispEdges">
     {body}
     </svg>
 

@@ -5,7 +5,7 @@ import ./sketches { Ink, to_rows }
 import ./svg/frame
 import ./svg/geometry
 import ./svg/tags
-import ./units { Card, CardSize, Length }
+import ./units { Card, CardSize, Dpi, Length }
 
 const card = Card { width: 41, height: 6 }
 
@@ -71,6 +71,54 @@ test "the printed overlay shows each frame of the printed picture in turn" (
       }
     }
   }
+}
+
+// Returns the nanometers in a sheet's width or height.
+fn nanometers(root: tags.Tag, side: Str) -> Int {
+  text = root.attributes.get(side)?.strip_suffix("mm") else panic("a side is in millimeters")
+  (whole, fraction) = text.cut('.')
+  expect (fraction else "").size <= 6
+  "{whole}{(fraction else "").pad_end(6, '0')}".to_int() else panic("a side is a number")
+}
+
+type Side = Int where 1 <= it <= 300
+
+// Checks that a printer puts every edge of both sheets on its own grid, to half a nanometer.
+fn check_true_size(dpi: Dpi, width: Int, height: Int, slide: Int, line: Length) {
+  [across, down, moved] = [width, height, slide].map(dots => Length {
+    microns: (dots * 25_400).ceil_div(dpi),
+  }) else panic("there are three")
+
+  size = CardSize { width: across, height: down }
+  request = Request { size, line, dpi, pitch: across, slide: moved }
+  blank = Drawing { page: Page(vec2(0.0, 0.0), vec2(1.0, 1.0), card), shapes: [] }
+  made = Design(request, [blank, blank])
+  expect made.card == Card { width, height }
+
+  for (sheet, dots) in [(picture(made), width), (overlay(made), overlay_width(made))] {
+    root = tags.parse(sheet)[0]
+    expect root.attributes.get("viewBox") == "0 0 {dots} {height}"
+    expect root.attributes.get("preserveAspectRatio") == "none"
+    expect 2 * (nanometers(root, "width") * dpi - dots * 25_400_000).abs() <= dpi
+    expect 2 * (nanometers(root, "height") * dpi - height * 25_400_000).abs() <= dpi
+  }
+}
+
+test "both sheets are their true size on any printer" (
+  dpi: Dpi,
+  width: Side,
+  height: Side,
+  slide: Side,
+) {
+  most = 1_000_000 * dpi / 25_400  // No length is over a meter.
+  check_true_size(dpi, min(width + 1, most), min(height, most), min(slide + 1, most), Length {
+    microns: 1,
+  })
+}
+
+test "an A6 card is its true size on common printers" {
+  dpi = each(72, 300, 360, 600, 720, 1200, 1440)
+  check_true_size(dpi, 1050 * dpi / 254, 1480 * dpi / 254, 100 * dpi / 254, Length { microns: 250 })
 }
 
 test "the preview slides the same bars over the same picture, from the first frame" {

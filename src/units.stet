@@ -58,7 +58,20 @@ pub fn Length.dots_within(self, dpi: Dpi) -> Size {
   @microns * dpi / microns_per_inch
 }
 
+// A sheet's width or height. An overlay is wider than its card, by the slide and up to two pitches.
+pub type SheetDots = Int where 0 <= it <= 1_600_000
+
+type ExactMillimeters = Decimal(6)
+
+// Returns the length of some dots, to the nearest millionth of a millimeter.
+fn millimeters_of(dots: SheetDots, dpi: Dpi) -> ExactMillimeters {
+  claim 2 * (result.units * dpi - dots * 25_400_000).abs() <= dpi
+
+  ExactMillimeters.units((2 * dots * microns_per_inch * 1000 + dpi) / (2 * dpi))
+}
+
 // Writes a number of dots in millimeters, rounded to `places`.
-pub fn millimeters(dots: Int, dpi: Dpi, places: Int) -> Text {
-  (F64(dots) * 25.4 / F64(dpi)).to_fixed(places).without_trailing_zeros()
+pub fn millimeters(dots: SheetDots, dpi: Dpi, places: Size) -> Text {
+  rounded = millimeters_of(dots, dpi).round(places, :half_up) else panic("the length is small")
+  rounded.text().without_trailing_zeros()
 }
