@@ -62,6 +62,29 @@ fn bar_count(design: Design) -> Int {
 
 fn overlay_width(design: Design) -> Int { bar_count(design) * design.stripes.pitch() }
 
+// Where the overlay's left edge lies, from the card's, when the card is shut and when it's open.
+data Travel { shut: Int, open: Int }
+
+fn travel(design: Design) -> Travel {
+  // It starts with a slit on the first frame's strip, and moves by whole strips through every
+  // frame.
+  claim result.shut % design.stripes.pitch() == 0
+  claim (result.open - result.shut) % design.stripes.strip == 0
+  claim result.open - result.shut >= design.stripes.frames * design.stripes.strip
+
+  // It moves as far as the card does, to within a strip. An inch is 25,400 microns.
+  spec slide = design.request.slide.microns * design.request.dpi
+  claim 0 <= slide - (result.open - result.shut) * 25_400 < design.stripes.strip * 25_400
+
+  // No part of the card is ever bare, where all the frames would show at once.
+  claim result.shut * 25_400 + slide <= 0
+  claim result.shut + overlay_width(design) >= design.card.width
+
+  shut = -spare_bars(design) * design.stripes.pitch()
+  steps = design.request.slide.dots_within(design.request.dpi) / design.stripes.strip
+  Travel { shut, open: shut + steps * design.stripes.strip }
+}
+
 fn bars(design: Design) -> Text {
   rectangles = List.filled_by(bar_count(design), index => {
     bar = design.stripes.bar(index)
@@ -81,8 +104,8 @@ const seconds_per_frame = 0.125
 // Shows the overlay sliding to the right as the card opens, and back as it closes.
 pub fn preview(design: Design) -> Text {
   (card, strip) = (design.card, design.stripes.strip)
-  spare = spare_bars(design) * design.stripes.pitch()
-  steps = design.request.slide.dots_within(design.request.dpi) / strip
+  Travel { shut, open } = travel(design)
+  steps = (open - shut) / strip
 
   // Every strip gets the same whole number of pixels, or the screen would add bands of its own.
   margin = design.stripes.pitch()
@@ -92,13 +115,13 @@ pub fn preview(design: Design) -> Text {
   """
     <svg xmlns="http://www.w3.org/2000/svg"
       width="{width / strip * zoom}" height="{height / strip * zoom}"
-      viewBox="{-spare - margin} {-margin} {width} {height}" shape-rendering="crispEdges">
-    {filled_path(backdrop, rectangle(-spare - margin, -margin, width, height))}
+      viewBox="{shut - margin} {-margin} {width} {height}" shape-rendering="crispEdges">
+    {filled_path(backdrop, rectangle(shut - margin, -margin, width, height))}
     {filled_path(raster.paper, rectangle(0, 0, card.width, card.height))}
     {ink_paths(design.picture)}
-    <g transform="translate({-spare})">
+    <g transform="translate({shut})">
     <animateTransform attributeName="transform" type="translate" repeatCount="indefinite"
-      values="{-spare};{steps * strip - spare};{-spare}" dur="{F64(2 * steps) * seconds_per_frame}s"/>
+      values="{shut};{open};{shut}" dur="{F64(2 * steps) * seconds_per_frame}s"/>
     {bars(design)}
     </g>
     </svg>

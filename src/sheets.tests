@@ -13,15 +13,16 @@ type Place = Int where 0 <= it <= 41
 type Triangle = (Place, Place, Place, Ink)
 type Triangles = List<Triangle> where 2 <= it.size <= 8
 type LineMicrons = Int where 1 <= it <= 600
+type SlideMicrons = Int where 1200 <= it <= 2500
 
 // At 254 dpi, a dot is a tenth of a millimeter.
-fn design_of(drawings: [Drawing], line: LineMicrons) -> Design {
+fn design_of(drawings: [Drawing], line: LineMicrons, slide: SlideMicrons = 2000) -> Design {
   request = Request {
     size: CardSize { width: Length { microns: 4100 }, height: Length { microns: 600 } },
     line: Length { microns: line },
     dpi: 254,
     pitch: Length { microns: 1200 },
-    slide: Length { microns: 2000 },
+    slide: Length { microns: slide },
   }
 
   Design(request, drawings)
@@ -126,4 +127,73 @@ test "the preview slides the same bars over the same picture, from the first fra
   shown = preview(made)
   expect shown.contains("{ink_paths(made.picture)}\n<g transform=\"translate(-24)\">")
   expect shown.contains("values=\"-24;-6;-24\" dur=\"0.75s\"/>\n{bars(made)}\n</g>")
+}
+
+fn attribute(tag: tags.Tag, name: Str) -> Text {
+  tag.attributes.get(name) else panic("the attribute is missing")
+}
+
+fn whole_numbers(text: Str) -> List<Int> {
+  geometry.parse_numbers(text.replace(";", " "))
+    .map(number => number.to_int() else panic("it's small"))
+}
+
+// Returns the card's dots as a browser shows them, once the animation has reached `offset`. The
+// bars are red here, to tell them from the black ink.
+fn stopped_at(shown: Str, offset: Int) -> List<Text> {
+  all = tags.parse(shown)
+  animation = all.find_where(tag => tag.name == "animateTransform") else panic("a preview moves")
+  expect all[animation - 1].name == "g" and all[animation - 1].depth == 1
+  layers = List.filled_by(all.size, at => {
+    if all[at].name != "path" { return "" }
+    if all[at].depth == 1 {
+      return "<path d='{attribute(all[at], "d")}' fill='{attribute(all[at], "fill")}'/>"
+    }
+
+    expect at > animation and attribute(all[at], "fill") == "#000000"
+    "<path d='{attribute(all[at], "d")}' fill='red' transform='translate({offset})'/>"
+  })
+
+  to_rows(frame.parse("<svg viewBox='0 0 41 6'>{layers.join("")}</svg>", card).render(card))
+}
+
+test "the preview shows one frame at each step of its slide, in turn" (
+  triangles: Triangles,
+  line: LineMicrons,
+  slide: SlideMicrons,
+) {
+  drawings = triangles.map(((a, b, c, _)) => drawing_of((a, b, c, :black)))
+  made = design_of(drawings, line, slide)
+  (shown, strip, kept) = (preview(made), made.stripes.strip, made.reel.kept)
+  all = tags.parse(shown)
+  animation = all.first_where(tag => tag.name == "animateTransform") else panic("a preview moves")
+  expect ["attributeName", "type", "repeatCount"].map(name => attribute(animation, name))
+    == ["transform", "translate", "indefinite"]
+
+  // It goes out as far as the card opens and comes back, at eight frames a second.
+  [shut, open, back] = whole_numbers(attribute(animation, "values")) else panic("there and back")
+  steps = slide / 100 / strip
+  expect back == shut and open - shut == steps * strip and steps >= kept.size
+  expect attribute(animation, "dur").strip_suffix("s")?.to_float() == F64(steps) / 4.0
+  expect shown.contains("<g transform=\"translate({shut})\">")
+
+  // The card and the overlay stay in view, and each strip is a whole number of pixels.
+  [left, top, width, height] =
+    whole_numbers(attribute(all[0], "viewBox")) else panic("four numbers")
+  expect left <= shut and open + overlay_width(made) <= left + width
+  expect top <= 0 and card.height <= top + height
+  (across, down) =
+    (whole_numbers(attribute(all[0], "width"))[0], whole_numbers(attribute(all[0], "height"))[0])
+  expect across * strip % width == 0 and left % strip == 0 and across * height == down * width
+
+  for step in 0..=steps {
+    wanted = to_rows(drawings[kept[step % kept.size]].render(card))
+    for y, row in stopped_at(shown, shut + step * strip) {
+      for x, mark in row.bytes {
+        is_clear = x / strip % kept.size == step % kept.size
+        is_whole_strip = (x / strip + 1) * strip <= card.width
+        expect mark == if not is_clear { 'r' } else if is_whole_strip { wanted[y][x] } else { '.' }
+      }
+    }
+  }
 }
