@@ -38,6 +38,9 @@ Options is cli.Cli {
   slide as "--slide MM"
 }
 
+// Only `save` changes a file.
+claim never uses files except [files.read, save]
+
 type Failure = bad_input(Text) | write_failed(Text)
 
 fn read_frame(file: cli.File, card: Card) -> Drawing {
@@ -49,22 +52,43 @@ fn read_frame(file: cli.File, card: Card) -> Drawing {
   }
 }
 
-// All the sheets are written before any is put in place, so that a full disk can't leave a new
-// picture beside an old overlay.
-fn save(out: Path, files: [(Text, Text)], frames: [cli.File]) {
-  for (name, _) in files {
-    for given in frames {
-      if io.is_same_file("{out}/{name}", given.path()) {
-        fail Failure.bad_input("{name} would replace the frame {given.text()}")
-      }
+fn sheet_path(out: Path, name: Str) -> Path { "{out}/{name}" }
+
+fn check_not_a_frame(out: Path, name: Str, frames: [cli.File]) {
+  claim if succeeds {
+    every given in frames {
+      io.is_same_file(sheet_path(out, name), given.path()) returned false
     }
   }
 
+  for given in frames {
+    if io.is_same_file(sheet_path(out, name), given.path()) {
+      fail Failure.bad_input("{name} would replace the frame {given.text()}")
+    }
+  }
+}
+
+// All the sheets are written before any is put in place, so that a full disk can't leave a new
+// picture beside an old overlay. Each has a batch of its own, since a batch that has grown to 64
+// MiB is put in place as soon as it's given another file.
+fn save(out: Path, unsaved: [(Text, Text)], frames: [cli.File]) {
+  claim before file_changes.SaveBatch.stage(_, _, staged, _, _) {
+    check_not_a_frame(out, staged, frames) returned _
+  }
+
+  claim never uses files except [
+    files.read,
+    io.Folder.open_or_create,
+    file_changes.save_many,
+    file_changes.SaveBatch.stage,
+  ]
+
+  (name, text) = unsaved.first() else return
+  check_not_a_frame(out, name, frames)
   folder = io.Folder.open_or_create(out)
   file_changes.save_many(batch => {
-    for (name, text) in files {
-      batch.stage(folder, name, file_changes.SaveOptions { mode: 0o666 }, add => add(text))
-    }
+    batch.stage(folder, name, file_changes.SaveOptions { mode: 0o666 }, add => add(text))
+    save(out, unsaved[1..], frames)
   })
 }
 

@@ -157,6 +157,19 @@ test "a mistake is explained, and nothing is saved" with scenarios {
   })
 }
 
+test "whichever sheet would replace a frame, none is saved" with scenarios {
+  names = ["picture.svg", "overlay.svg", "preview.svg", "details.svg"]
+  name = names[each(0..4)]
+  frames = each("out/{name} a", "a b out/../out/{name}")
+  with_tool(() => {
+    write_file("out/{name}", drawing_of(""))
+    expect run_command("{frames} {small_card} --pitch 0.4").exit_code == 2
+    for sheet in names {
+      expect read_file("out/{sheet}") == if sheet == name { drawing_of("") } else { none }
+    }
+  })
+}
+
 test "a frame is never written over" with scenarios {
   with_tool(() => {
     write_file("out/overlay.svg", drawing_of(""))

@@ -18,3 +18,15 @@ echo '<svg viewBox="0 0 9 9"/>' > blank.svg
 grep -qF 'width="999.99894mm" height="0.00254mm"' thin/picture.svg
 grep -qF 'viewBox="0 0 393661 1" preserveAspectRatio="none"' thin/picture.svg
 grep -qF 'width="3995.982158mm"' thin/overlay.svg
+
+# A picture of over 64 MiB still waits for the other sheets, the last of which can't be saved here.
+slants=$(for at in 0 1 2 3 4 5 6 7; do printf 'M0 %dl99 60v2l-99-60z' $((3 * at)); done)
+echo "<svg viewBox='0 0 99 99'><path d='$slants'/></svg>" > slants.svg
+mkdir -p full/details.svg
+echo old > full/picture.svg
+code=0
+"$PROGRAM" slants.svg slants.svg --card 1000x1000 --dpi 10000 --line 0.001 --pitch 0.006 --out full 2> said || code=$?
+test "$code" = 3
+grep -qF details.svg said
+test "$(cat full/picture.svg)" = old
+test "$(ls -A full | wc -l)" = 2
