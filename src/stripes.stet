@@ -37,9 +37,16 @@ pub fn Stripes.bar(self, index: Size) -> Span {
   Span { start: index * @pitch() + @strip, end: (index + 1) * @pitch() }
 }
 
+// How many of a span's columns are in a frame's strip, in one round of the pattern.
+spec fn held(stripes: Stripes, frame: Int, round: Int, span: Span) -> Int {
+  start = (round * stripes.frames + frame) * stripes.strip
+  min(span.end, start + stripes.strip) - max(span.start, start)
+}
+
 // Returns whether one of a frame's strips has at least `least` of a span's columns.
 pub fn Stripes.catches(self, frame: Size, span: Span, least: Dots) -> Bool {
   require frame < @frames and least <= @strip
+  claim result == any some_round: Int { held(self, frame, some_round, span) >= least }
 
   // Anything as wide as a bar, with `least` to spare on each side, is caught wherever it is.
   claim if span.end - span.start >= (@frames - 1) * @strip + 2 * least { result }
@@ -47,6 +54,14 @@ pub fn Stripes.catches(self, frame: Size, span: Span, least: Dots) -> Bool {
 
   // Only the first strip that reaches far enough into the span needs trying.
   round = (span.start + least - (frame + 1) * @strip).ceil_div(@pitch())
+  prove every other: Int {
+    if held(self, frame, other, span) >= least {
+      other >= round and held(self, frame, round, span) >= least
+    }
+  }
+
+  prove (held(self, frame, round, span) >= least)
+    == (max(span.start, round * @pitch() + frame * @strip) + least <= span.end)
   max(span.start, round * @pitch() + frame * @strip) + least <= span.end
 }
 
