@@ -32,8 +32,10 @@ fn Patch.joined(self, other: Patch) -> Patch {
 
 // Visits the positions of each two runs of one color that touch, if only at a corner.
 fn for_each_contact(first: Line, second: Line, visit: fn(Int, Int)) {
+  var passed = 0  // How many of the second line's runs end before this one starts.
   for first_at, run in first.runs {
-    for second_at in second.runs.partition_point(other => other.end < run.start)..second.runs.size {
+    while passed < second.runs.size and second.runs[passed].end < run.start { passed += 1 }
+    for second_at in passed..second.runs.size {
       other = second.runs[second_at]
       if other.start > run.end { break }
       if other.color == run.color { visit(first_at, second_at) }
