@@ -285,7 +285,8 @@ pub fn parse(text: Str, card: Card) -> Drawing {
         shapes.push(shape)
       }
 
-      contexts.push(inner)
+      // Only a group shows what's inside it. A shape in another shape could cover a real one.
+      contexts.push(if tag.name is "svg" | "g" | "a" { inner } else { none })
     })
   }
 

@@ -63,6 +63,7 @@ test "a shape is drawn whatever prefix stands for SVG" {
 test "what the file doesn't show isn't drawn" {
   body = each(
     "<defs><rect width='6' height='4'/></defs>",
+    "<path><rect width='6' height='4'/></path>",
     "<g style='display:none'><text>sketch</text></g>",
     "<rect width='6' height='4' fill='none'/>",
     "<rect width='6' height='4' style='r:9;Display:NONE'/>",
