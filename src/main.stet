@@ -23,8 +23,8 @@ data Options {
   line: Length,    // the finest line that the printer makes reliably
   out: cli.File,   // the folder to save the sheets in
   dpi: Dpi = 600,  // the printer's dots per inch
-  // the most for a slit and a bar together (default: card width / 80, or up to width / 40 if that
-  // saves frames)
+  // the most for a slit and a bar together
+  // (default: card width / 80, or up to width / 40 if that saves frames)
   pitch: Length?,
   slide: Length = Length { microns: 10_000 },  // how far the overlay moves as the card opens
 }
