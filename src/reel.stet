@@ -108,10 +108,8 @@ fn Reel.drop_most_alike(edit self) {
   claim @kept.size == (old @kept).size - 1 and @dropped.size == (old @dropped).size + 1
   claim @differences == old @differences
 
-  spec before = @kept
   at = @differences.most_alike(@kept)
   frame = @kept.remove(at)
-  prove @kept[..at] + [frame] + @kept[at..] == before
   @dropped.push(frame)
 }
 

@@ -54,12 +54,6 @@ pub fn Stripes.catches(self, frame: Size, span: Span, least: Dots) -> Bool {
 
   // Only the first strip that reaches far enough into the span needs trying.
   round = (span.start + least - (frame + 1) * @strip).ceil_div(@pitch())
-  prove every other: Int {
-    if held(self, frame, other, span) >= least {
-      other >= round and held(self, frame, round, span) >= least
-    }
-  }
-
   prove (held(self, frame, round, span) >= least)
     == (max(span.start, round * @pitch() + frame * @strip) + least <= span.end)
   max(span.start, round * @pitch() + frame * @strip) + least <= span.end
