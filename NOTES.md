@@ -7,6 +7,10 @@
 - **Are the first and last frames neighbors?** Here they are, since the overlay shows the first
   again right after the last. So either of them can be dropped.
 - **How are frames given?** Here, as one SVG file each, which any drawing program can save.
+- **Is a sliver under a dot wide a shape?** A whole outline always is. Where other outlines hide all
+  but such a sliver of one, it's reported only if it's at the middle of one of that outline's edges
+  (about eight are tried), and no edge's middle shows in the dots. Finding every one for rule 6 would
+  take exact clipping of each shape by those above it.
 
 ## Rules that must always hold
 1. Each strip shows exactly one of my frames, and the frames repeat in strict order.
@@ -27,8 +31,6 @@
   line's width of it in a row, all of it at least a finest line tall. Its parts may be listed too.
 - The tip or neck of a shape that otherwise survives is reported only if it's 2 mm long or more, and
   wide enough to cover dots. A whole outline is reported however small it is.
-- An outline that others hide until it's under a dot wide is reported if that sliver is at the middle
-  of one of its edges (about eight are tried), and no edge's middle shows in the dots.
 - Lost details are warnings. They aren't thickened or erased, and the run still succeeds.
 - The card's size is rounded down to whole dots. What's left at its right edge after the last whole
   strip stays blank.
