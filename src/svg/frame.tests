@@ -45,6 +45,11 @@ test "the page is fitted and centered, and what's off it is left out" {
   expect rows_of_file("<svg {page}><rect x='-99' width='999' height='999'/></svg>")[3] == ".####."
 }
 
+test "a shape that's on the page but outside the viewBox is drawn" {
+  file = "<svg width='6' height='4' viewBox='0 0 4 4'><rect x='-1' width='1' height='4'/></svg>"
+  expect rows_of_file(file)[0] == "#....."
+}
+
 const svg_namespace = "http://www.w3.org/2000/svg"
 
 test "a shape is drawn whatever prefix stands for SVG" {
