@@ -50,6 +50,55 @@ test "a shape that's on the page but outside the viewBox is drawn" {
   expect rows_of_file(file)[0] == "#....."
 }
 
+table Align | word: Str | share: F64 {
+  start     | "Min"     | 0.0
+  middle    | "Mid"     | 0.5
+  end       | "Max"     | 1.0
+}
+
+type Fit = unsaid | stretched | meet(Align, Align) | slice(Align, Align)
+type Side = Int where 1 <= it <= 6
+type Place = Int where -4 <= it <= 4
+
+// The model takes each dot back to the drawing, by the steps in SVG's definition of a viewport.
+test "the card shows the page as a browser does, whatever its size and viewBox" (
+  sides: [Side; 4],
+  places: [Place; 4],
+  fit: Fit,
+) {
+  // The odd fractions keep every edge off the dots' centers.
+  (page, view) = (vec2(F64(sides[0]) + 0.0071, F64(sides[1])), vec2(F64(sides[2]), F64(sides[3])))
+  corner = vec2(F64(places[0]), F64(places[1]))
+  ink = vec2(F64(places[2]) + 0.01317, F64(places[3]) + 0.01731)
+  ratio = page.over(view)
+  (least, most) = (min(ratio.x, ratio.y), max(ratio.x, ratio.y))
+  (said, zoom, share): (Text, Point, Point) = match fit {
+    :unsaid => ("", vec2(least, least), vec2(0.5, 0.5))
+    :stretched => ("none", ratio, vec2(0.0, 0.0))
+    :meet(x, y) => ("x{x.word}Y{y.word}", vec2(least, least), vec2(x.share, y.share))
+    :slice(x, y) => ("x{x.word}Y{y.word} slice", vec2(most, most), vec2(x.share, y.share))
+  }
+
+  file = """
+    <svg width="{page.x}pt" height="{page.y}pt" viewBox="{corner.x} {corner.y} {view.x} {view.y}"
+      {if fit is :unsaid { "" } else { "preserveAspectRatio='{said}'" }}>
+    <rect x="-99" y="-99" width="199" height="199" fill="red"/>
+    <rect x="{ink.x}" y="{ink.y}" width="5" height="5"/>
+    </svg>
+    """
+  square = Card { width: 12, height: 12 }
+  for y, row in to_rows(parse(file, square).render(square)) {
+    for x, mark in row.bytes {
+      on_page = vec2(F64(x) - 5.5, F64(y) - 5.5) * (max(page.x, page.y) / 12.0) + page * 0.5
+      spare = vec2((page.x - view.x * zoom.x) * share.x, (page.y - view.y * zoom.y) * share.y)
+      on_ink = (on_page - spare).over(zoom) + corner - ink
+      is_on_page = 0.0 < on_page.x < page.x and 0.0 < on_page.y < page.y
+      is_inked = 0.0 < on_ink.x < 5.0 and 0.0 < on_ink.y < 5.0
+      expect mark == if not is_on_page { '.' } else if is_inked { '#' } else { 'r' }
+    }
+  }
+}
+
 const svg_namespace = "http://www.w3.org/2000/svg"
 
 test "a shape is drawn whatever prefix stands for SVG" {
