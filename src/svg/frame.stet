@@ -145,6 +145,7 @@ fn length(tag: Tag, name: Str, whole: F64) -> F64? {
     ("%", whole / 100.0),
     ("in", 96.0),
     ("pt", 96.0 / 72.0),
+    ("pc", 96.0 / 6.0),
     ("mm", 96.0 / 25.4),
     ("cm", 96.0 / 2.54),
   ]
@@ -216,7 +217,7 @@ fn shape_of(tag: Tag, context: Context, view: Point) -> Shape? {
   Shape { outlines: pen.finish(), color, rule }
 }
 
-// Returns the corner and size of the drawing's page, in its own units.
+// Returns the corner and size of what's to be fitted to the page, in the drawing's own units.
 fn view_box(root: Tag) -> (Point, Point) {
   (corner, size) = if root.attributes.get("viewBox") is some(text) {
     [x, y, width, height] = geometry.parse_numbers(text)
@@ -226,11 +227,47 @@ fn view_box(root: Tag) -> (Point, Point) {
     (vec2(0.0, 0.0), pair(root, "width", "height", vec2(0.0, 0.0)))
   }
 
+  check_size(size)
+  (corner, size)
+}
+
+fn check_size(size: Point) {
   if not (size.is_finite() and size.x > 0.0 and size.y > 0.0) {
     fail Refused { message: "the drawing needs a viewBox, or a width and a height, above 0" }
   }
+}
 
-  (corner, size)
+// Returns the page's width or height, unless that's left to whatever shows the file.
+fn page_side(root: Tag, name: Str) -> F64? {
+  text = try root.attributes.get(name)
+  if text == "auto" or text.ends_with("%") { return none }
+  if text.strip_suffix("em")?.to_float() is some(ems) { return ems * 16.0 }
+  length(root, name, 0.0)
+}
+
+// Where a drawing lies on the card. `view` is its size in its own units.
+data Layout { page: Page, to_card: Transform, view: Point }
+
+// Makes the page as large as fits on the card, centered. It needn't have the shape of the viewBox.
+fn layout_of(root: Tag, card: Card) -> Layout {
+  (corner, view) = view_box(root)
+  size = match (page_side(root, "width"), page_side(root, "height")) {
+    (some(width), some(height)) => vec2(width, height)
+    else => view
+  }
+
+  check_size(size)
+  room = vec2(F64(card.width), F64(card.height))
+  fitted = size * min(room.x / size.x, room.y / size.y)
+  margin = (room - fitted) * 0.5
+  page = Page(margin, room - margin, card)
+  if page.dots.across.size() <= 0 or page.dots.down.size() <= 0 {
+    fail Refused { message: "the page would be thinner than a dot on this card" }
+  }
+
+  to_page = geometry.fit(root.attributes.get("preserveAspectRatio") else "xMidYMid", view, fitted)
+  to_card = Transform { origin: margin }.after(to_page).after(Transform { origin: corner * -1.0 })
+  Layout { page, to_card, view }
 }
 
 // These change other elements, even from inside <defs> or from HTML's namespace.
@@ -264,16 +301,7 @@ pub fn parse(text: Str, card: Card) -> Drawing {
     fail scan.new(text).error("this isn't an SVG file")
   }
 
-  (corner, view) = at_tag(text, all[0], () => view_box(all[0]))
-  room = vec2(F64(card.width), F64(card.height))
-  scale = min(room.x / view.x, room.y / view.y)
-  margin = (room - view * scale) * 0.5
-  to_card = Transform { ..Transform.scaling(scale, scale), origin: margin - corner * scale }
-  page = Page(margin, room - margin, card)
-  if page.dots.across.size() <= 0 or page.dots.down.size() <= 0 {
-    fail scan.new(text).error_at(all[0].offset, "the page would be thinner than a dot on this card")
-  }
-
+  Layout { page, to_card, view } = at_tag(text, all[0], () => layout_of(all[0], card))
   var contexts: List<Context?> = [Context { to_card, paint: initial_paint }], shapes = List<Shape>()
   for tag in all {
     at_tag(text, tag, () => {

@@ -41,7 +41,12 @@ test "a style is read as CSS is" {
 }
 
 test "the page is fitted and centered, and what's off it is left out" {
-  page = each("viewBox='10 10 50 50'", "width='1in' height='25.4mm'")
+  page = each(
+    "viewBox='10 10 50 50'",
+    "width='1in' height='25.4mm'",
+    "viewBox='0 0 50 50' width='100%' height='9'",
+    "viewBox='0 0 50 10' width='1em' height='1pc'",
+  )
   expect rows_of_file("<svg {page}><rect x='-99' width='999' height='999'/></svg>")[3] == ".####."
 }
 
@@ -185,6 +190,8 @@ test "a file needs to be an SVG with a size" {
     "<svg/>",
     "<svg viewBox='0 0 0 1'/>",
     "<svg viewBox='1 1'/>",
+    "<svg viewBox='0 0 1 1' width='0' height='1'/>",
+    "<svg viewBox='0 0 1 1' preserveAspectRatio='xMidYOdd'/>",
   )
   expect rows_of_file(text) fails scan.ParseError { .. }
 }

@@ -1,4 +1,4 @@
-// The small languages in SVG's attributes: lists of numbers, path data and transforms.
+// The small languages in SVG's attributes: lists of numbers, path data, transforms and fits.
 import scan
 import vectors { vec2 }
 import /src/drawing { Point }
@@ -149,4 +149,28 @@ pub fn parse_transform(text: Str) -> Transform {
   }
 
   whole
+}
+
+// The share of the spare room that goes to the left of a drawing, or above it.
+table Align | word: Str | share: F64 {
+  start     | "Min"     | 0.0
+  middle    | "Mid"     | 0.5
+  end       | "Max"     | 1.0
+}
+
+// Returns the map that puts a drawing of size `view` on a page, as a preserveAspectRatio says to.
+pub fn fit(text: Str, view: Point, page: Point) -> Transform {
+  unreadable = Refused { message: "preserveAspectRatio can't be '{text}'" }
+  ratio = page.over(view)
+  (align, zoom) = match text.words().list() {
+    [align] | [align, "meet"] => (align, min(ratio.x, ratio.y))
+    [align, "slice"] => (align, max(ratio.x, ratio.y))
+    else => fail unreadable
+  }
+
+  if align == "none" { return Transform.scaling(ratio.x, ratio.y) }
+  x = Align.all.first_where(x => align.starts_with("x{x.word}")) else fail unreadable
+  y = Align.all.first_where(y => align == "x{x.word}Y{y.word}") else fail unreadable
+  spare = page - view * zoom
+  Transform { ..Transform.scaling(zoom, zoom), origin: vec2(spare.x * x.share, spare.y * y.share) }
 }
