@@ -167,6 +167,14 @@ test "what can't be drawn is refused, with its line" {
   expect rows_of(body) fails scan.ParseError { line: 2, .. }
 }
 
+test "a transform that a browser would read another way is refused" {
+  file = each(
+    "<svg viewBox='0 0 6 4' transform='scale(-1,1)'><rect width='2' height='4'/></svg>",
+    "<svg viewBox='0 0 6 4'><rect width='2' height='4' style='transform:translate(9)'/></svg>",
+  )
+  expect rows_of_file(file) fails scan.ParseError { .. }
+}
+
 test "a shape that falls between the dots is found, however slim and wherever it is" {
   (page, shape) = each(
     ("0 0 6 4", "<rect width='.3' height='4'/>"),
