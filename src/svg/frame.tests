@@ -175,6 +175,53 @@ test "a transform that a browser would read another way is refused" {
   expect rows_of_file(file) fails scan.ParseError { .. }
 }
 
+test "wherever a transform is written, the card is what a browser shows or it's refused" {
+  // Without units, CSS has no lengths or angles but 0, and its numbers need commas between them.
+  (written, is_css) = each(
+    ("scale(2)", true),
+    ("scale(.5, 2) scale(3,1)", true),
+    ("matrix(-1,0,0,1,6,0)", true),
+    ("matrix(1,0,0,1,0,0)", true),
+    ("matrix(1 0 0 1 3 0)", false),
+    ("scale(2 1)", false),
+    ("scale (2)", false),
+    ("scale(2),scale(2)", false),
+    ("scale(2.)", false),
+    ("translate(3)", false),
+    ("rotate(60)", false),
+    ("skewX(45)", false),
+    ("", false),
+  )
+
+  shape = "<rect width='2' height='2'/>"
+  (moved, still) = (rows_of("<g transform='{written}'>{shape}</g>"), rows_of(shape))
+  about_center = "translate(3 2) {written} translate(-3 -2)"
+  turned = rows_of("<g transform='{about_center}'>{shape}</g>")
+  nudged = rows_of("<g transform='translate(1)'>{shape}</g>")
+  (root, group, shown, may_refuse) = each(
+    (
+      "",
+      "transform='translate(1)' style='transform:{written}'",
+      if is_css { moved } else { nudged },
+      not is_css,
+    ),
+    ("transform='{written}'", "", turned, moved != still),
+    (
+      "style='transform:{written}'",
+      "",
+      if is_css { turned } else { still },
+      not is_css or moved != still,
+    ),
+  )
+
+  rows = rows_of_file("<svg viewBox='0 0 6 4' {root}><g {group}>{shape}</g></svg>") catch _ {
+    expect may_refuse
+    return
+  }
+
+  expect rows == shown
+}
+
 test "a shape that falls between the dots is found, however slim and wherever it is" {
   (page, shape) = each(
     ("0 0 6 4", "<rect width='.3' height='4'/>"),
