@@ -42,6 +42,8 @@
   plain text, an attribute given twice or a second drawing.
 - A style is read as CSS is. It's refused if it can't be read, or has a property that's neither
   drawn nor known to leave solid fills alone, such as `r`, `translate` or a colored background.
+- A transform on the page itself is refused, unless it changes nothing. In a style, a transform may
+  only have `matrix` and `scale`, with commas.
 - Lengths go up to 1000 mm, in steps of a thousandth.
 - A run replaces the four sheets in its folder. All are written before any is put in place, so a full
   disk leaves the old set, though a kill in the last instant could leave a mix.

@@ -65,9 +65,11 @@ fn is_understood(name: Str, value: Str) -> Bool {
     return value == "none" or colors.parse(value)?.rgba is some(0 | 0xffffffff)
   }
 
+  if name == "transform" { return value == "none" or style.is_plain_transform(value) }
+
   initial_paint.has(name)
     or effects.has(name)
-    or name is "display" | "opacity" | "transform"
+    or name is "display" | "opacity"
     or harmless.any(start => name.starts_with(start))
 }
 
@@ -104,7 +106,14 @@ fn Context.enter(self, tag: Tag) -> Context? {
   var inner = copy self
   for name, written in try properties_of(tag) {
     if name == "transform" and written != "none" {
-      inner.to_card = @to_card.after(geometry.parse_transform(written))
+      transform = geometry.parse_transform(written)
+
+      // A browser moves the page itself, about its center, and not the shapes on it.
+      if tag.depth == 0 and transform != (Transform {}) {
+        fail Refused { message: "the page can't have a transform, so put it on a group" }
+      }
+
+      inner.to_card = @to_card.after(transform)
     }
 
     if not is_supported(name, written) {

@@ -63,3 +63,19 @@ pub fn parse(style: Str) -> Map<Text, Text> {
   for name, value in important { found[name] = value }
   found
 }
+
+// Unlike SVG, CSS needs a digit after a decimal point.
+fn is_number(text: Str) -> Bool {
+  (_, fraction) = text.cut('.')
+  text.to_float() is not none and (fraction else "0").get(0)?.is_digit() == true
+}
+
+// Returns whether CSS reads a transform as SVG's attribute does. A browser ignores the attribute's
+// other spellings in a style, where lengths and angles need units and numbers need commas.
+pub fn is_plain_transform(value: Str) -> Bool {
+  calls = value.strip_suffix(")") else return false
+  calls.split(')').all(call => {
+    (name, some(numbers)) = call.trim().cut('(') else return false
+    name is "matrix" | "scale" and numbers.split(',').all(number => is_number(number.trim()))
+  })
+}
