@@ -167,6 +167,15 @@ test "what can't be drawn is refused, with its line" {
   expect rows_of(body) fails scan.ParseError { line: 2, .. }
 }
 
+test "a shape that a browser gives up on can't cover a real one" {
+  cover = each("<path d='H6V4H0' fill='white'/>", "<polygon points='0 0H6V4H0' fill='white'/>")
+  expect rows_of("<rect width='2' height='1'/>{cover}") fails scan.ParseError { line: 2, .. }
+}
+
+test "a polygon with no points is no mistake" {
+  expect rows_of("<polygon points=''/>") == rows_of("")
+}
+
 test "a transform that a browser would read another way is refused" {
   file = each(
     "<svg viewBox='0 0 6 4' transform='scale(-1,1)'><rect width='2' height='4'/></svg>",
