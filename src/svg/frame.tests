@@ -176,6 +176,33 @@ test "a polygon with no points is no mistake" {
   expect rows_of("<polygon points=''/>") == rows_of("")
 }
 
+// A step of a path, with all of its numbers. `pair` has no command of its own.
+table Step | written: Str {
+  pair     | "5 3"
+  move     | "M1 0"
+  shift    | "m0 1"
+  line     | "L0 4"
+  across   | "h3"
+  smooth   | "T6 4"
+}
+
+test "a path has to start with a move, and a polygon may only have points" (steps: List<Step>) {
+  written = steps.map(step => "{step.written}").join(" ")
+  holder = each("path d", "polygon points", "polyline points")
+  is_valid = if holder == "path d" {
+    steps.first() is none | some(:move | :shift)
+  } else {
+    steps.all(step => step is :pair)
+  }
+
+  _ = rows_of("<{holder}='{written}'/>") catch _ {
+    expect not is_valid
+    return
+  }
+
+  expect is_valid
+}
+
 test "a transform that a browser would read another way is refused" {
   file = each(
     "<svg viewBox='0 0 6 4' transform='scale(-1,1)'><rect width='2' height='4'/></svg>",
