@@ -207,7 +207,7 @@ fn shape_of(tag: Tag, context: Context, view: Point) -> Shape? {
     "g" | "a" => return none
     "svg" if tag.depth == 0 => return none
     "path" => geometry.draw_path(edit pen, try tag.attributes.get("d"))
-    "polygon" | "polyline" => geometry.draw_path(edit pen, "M{try tag.attributes.get("points")}")
+    "polygon" | "polyline" => geometry.draw_polygon(edit pen, try tag.attributes.get("points"))
     "rect" => {
       size = pair(tag, "width", "height", view)
       draw_rounded_box(edit pen, pair(tag, "x", "y", view), size, radii(tag, view))

@@ -98,6 +98,10 @@ fn draw_segment(edit pen: Pen, edit input: scan.Scanner, command: u8, previous: 
 pub fn draw_path(edit pen: Pen, path: Str) {
   // `repeated` is the command that more numbers stand for, if they come without a letter.
   var input = scan.new(path), repeated: u8? = none, handle = Handle.absent
+  if has_more(edit input) and input.peek_byte() is not some('M' | 'm') {
+    fail expected("M or m", input)
+  }
+
   while has_more(edit input) {
     if input.peek_byte() is some(letter) and letter.is_letter() {
       _ = input.next()
@@ -113,6 +117,12 @@ pub fn draw_path(edit pen: Pen, path: Str) {
       else => command
     }
   }
+}
+
+pub fn draw_polygon(edit pen: Pen, points: Str) {
+  var input = scan.new(points)
+  if has_more(edit input) { pen.move_to(read_point(edit input)) }
+  while has_more(edit input) { pen.line_to(read_point(edit input)) }
 }
 
 fn named_transform(name: Str, numbers: [F64]) -> Transform? {
