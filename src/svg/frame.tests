@@ -160,6 +160,7 @@ test "what can't be drawn is refused, with its line" {
     "<circle r='1' visibility='odd'/>",
     "<circle r='1' fill-rule='odd'/>",
     "<circle r='1' systemLanguage='fr'/>",
+    "<circle r='0' onload='grow()'/>",
     "<circle r='-1'/>",
     "<circle r='big'/>",
     "<circle r='1e300'/>",
