@@ -177,6 +177,18 @@ test "a polygon with no points is no mistake" {
   expect rows_of("<polygon points=''/>") == rows_of("")
 }
 
+test "whatever changes the drawing as it's shown is refused, even where nothing is drawn" {
+  event = each("onload", "onerror", "onclick", "onbegin")
+  change = each(
+    "<script/>",
+    "<animateMotion/>",
+    "<g {event}='grow()'/>",
+    "<img xmlns='http://www.w3.org/1999/xhtml' {event}='grow()'/>",
+  )
+  holder = each("g", "g display='none'", "defs", "rect", "metadata")
+  expect rows_of("<{holder}>{change}</{holder.cut(' ').0}>") fails scan.ParseError { line: 2, .. }
+}
+
 // A step of a path, with all of its numbers. `pair` has no command of its own.
 table Step | written: Str {
   pair     | "5 3"
