@@ -289,6 +289,10 @@ fn refuse_if_far_reaching(tag: Tag) {
   if tag.name is "script" | "set" or tag.name.starts_with("animate") {
     fail Refused { message: "<{tag.name}> isn't supported, since a frame has to be still" }
   }
+
+  if tag.attributes.keys().first_where(name => name.starts_with("on")) is some(event) {
+    fail Refused { message: "{event} isn't supported, since a frame has to be still" }
+  }
 }
 
 // Runs `read`, and gives its failure the tag's place in the file.
