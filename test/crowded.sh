@@ -10,3 +10,10 @@ check() {
 }
 
 check "$(seq -f "<rect y='%g' width='200' height='1'/>" 0 2 7998)"
+check "<path d='$(seq -f 'M0 %gh200v1H0z' 0 2 7998)'/>"
+
+# Lines that are painted over others, and lines that are cut out of a background.
+check "$(seq -f "<rect y='%g' width='200' height='1'/>" 0 2 7998)
+  $(seq -f "<rect y='%g' width='200' height='1' fill='red'/>" 7998 -2 0)"
+check "<rect width='200' height='8000'/>
+  $(seq -f "<rect y='%g' width='200' height='1' fill='white'/>" 0 2 7998)"
