@@ -39,10 +39,14 @@ pub fn Line.extend_to(edit self, end: Int, color: Color) {
 pub fn Line.paint(edit self, stroke: Run) {
   require 0 <= stroke.start < stroke.end <= @size()
 
-  beneath = replace(edit @runs, [])
-  for run in beneath { @extend_to(min(run.end, stroke.start), run.color) }
-  @extend_to(stroke.end, stroke.color)
-  for run in beneath { @extend_to(run.end, run.color) }
+  // A line may have thousands of runs, so this only replaces those that the stroke covers or meets.
+  from = @runs.partition_point(run => run.end < stroke.start)
+  to = @runs.partition_point(run => run.start <= stroke.end)
+  (first, last) = (@runs[from], @runs[to - 1])
+  start = if first.color == stroke.color { first.start } else { stroke.start }
+  end = if last.color == stroke.color { last.end } else { stroke.end }
+  pieces = [Run { ..first, end: start }, Run { ..stroke, start, end }, Run { ..last, start: end }]
+  @runs.replace_range(from, to, pieces.filter(run => run.start < run.end))
 }
 
 // Visits each stretch where two lines differ, as a run of the first, with the second's color there.
