@@ -117,6 +117,16 @@ test "a small cross of hairlines is reported" with scenarios {
   })
 }
 
+test "a long hairline on a bold shape is reported, though no straight part of it is long"
+    with scenarios {
+  steps = List.filled_by(5, at => "M{10 + 8 * at} {9 + 8 * at}h9v9h-1v-8h-8z").join("")
+  with_tool(() => {
+    write_file("tail", "<svg viewBox='0 0 60 60'><path d='M0 0h10v10H0z{steps}'/></svg>")
+    expect run_command("tail d --card 6x6 --dpi 254 --line 0.2 --pitch 0.4 -o out").stdout
+      .ends_with("  tail: 4.1 x 4.1 mm at 1 across, 0.9 down is finer than the printer's line\n")
+  })
+}
+
 test "a hairline that a later shape leaves is reported" with scenarios {
   with_tool(() => {
     write_file(
