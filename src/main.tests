@@ -318,6 +318,7 @@ fn check_card(film: [(Ink, Blocks)], line: Few, pitch: Int) {
     (grid, setup) =
       (grids[kept[place]], Setup { strip, frames: kept.size, place, line, noticeable: 4 })
     expect model.vanished(grid, setup).all(shape => rings.has(shape))
+    expect model.hairlines(grid, setup).all(hair => rings.any(ring => ring.has(hair)))
     expect Set.of(rings) == model.lost(grid, setup) and Set.of(rings).size == rings.size
     expect sheet.contains("Frame {kept[place] + 1}: {rings.size} lost")
     check_listed(said, names[kept[place]], rings)

@@ -7,6 +7,10 @@ pub type Grid = List<Text>
 // Columns `left` up to `right`, and rows `top` up to `bottom`.
 pub data Bounds { left: Int, top: Int, right: Int, bottom: Int }
 
+pub fn Bounds.has(self, other: Bounds) -> Bool {
+  @left <= other.left and other.right <= @right and @top <= other.top and other.bottom <= @bottom
+}
+
 // All in dots. `place` is the frame's position among the `frames` that were kept.
 pub data Setup { strip: Int, frames: Int, place: Int, line: Int, noticeable: Int }
 
@@ -133,6 +137,25 @@ pub fn vanished(grid: Grid, setup: Setup) -> List<Bounds> {
       not shows and not is_margin(grid, shape, (1, 0)) and not is_margin(grid, shape, (0, 1))
     })
     .map(shape => bounds(shape))
+}
+
+// Returns the pieces of a row, a line wide and all of them a line tall, that a dot is part of.
+fn printable_pieces(grid: Grid, dot: Dot, line: Int) -> List<List<Dot>> {
+  pieces = List.filled_by(line, back => List.filled_by(line, at => (dot.0 - back + at, dot.1)))
+  pieces.filter(piece => piece.all(((x, y)) => {
+    mark(grid, x, y) == mark(grid, dot.0, dot.1) and stretch(grid, (x, y), (0, 1)).size >= line
+  }))
+}
+
+// Returns the ink that's too fine to print and too long to overlook, whichever way it runs.
+pub fn hairlines(grid: Grid, setup: Setup) -> List<Bounds> {
+  fine = all_dots(grid).filter(dot => {
+    mark(grid, dot.0, dot.1) != '.' and printable_pieces(grid, dot, setup.line).is_empty()
+  })
+
+  groups(grid, fine)
+    .map(group => bounds(group))
+    .filter(box => max(box.right - box.left, box.bottom - box.top) >= setup.noticeable)
 }
 
 // Returns all that should be reported of a frame.
