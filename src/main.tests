@@ -67,6 +67,14 @@ test "the strips are the widest that lose the least" with scenarios {
   })
 }
 
+test "the strips are narrowed to save a shape whose hairline alone would show" with scenarios {
+  with_tool(() => {
+    write_file("flag", drawing_of("<path d='M6 2h2v3H6zM1 3h6v1H1z'/>"))
+    said = run_command("flag b {small_card} --pitch 1.2").stdout
+    expect said.contains("3 dots") and said.ends_with("Details: none found too narrow to survive\n")
+  })
+}
+
 test "a card has 80 slits if the printer allows, and drops frames to keep 40" with scenarios {
   (line, overlay) = each(
     ("0.1", "0.2 mm slits and 0.4 mm bars"),
