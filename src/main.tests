@@ -311,6 +311,18 @@ fn check_card(film: [(Ink, Blocks)], line: Few, pitch: Int) {
   strip =
     said.cut('(').1?.words().first()?.to_int() else panic("the report gives the strips' width")
   expect line <= strip <= pitch / kept.size
+
+  // On these cards, every width from the line up is tried.
+  widths = List.filled_by(pitch / kept.size - line + 1, at => pitch / kept.size - at)
+  expect strip == widths.min_by(width => {
+    List
+      .filled_by(kept.size, place => {
+        setup = Setup { strip: width, frames: kept.size, place, line, noticeable: 4 }
+        model.lost_dots(grids[kept[place]], setup).sum(detail => detail.size)
+      })
+      .sum()
+  })
+
   picture = to_rows(frame.parse(saved("picture.svg"), drawn_card).render(drawn_card))
   for y, row in picture {
     for x, mark in row.bytes {
@@ -347,7 +359,7 @@ test "from files to report, a card is what the model says" (film: Film, line: Fe
 test "so is a crowded card" (seed: u32, line: Few, spare: Spare) with scenarios {
   var rng = random.new(seed)
   film: List<(Ink, Blocks)> = List.filled_by(
-    5,
+    each(2, 5),  // Two leave room for several widths of strip, and five need drops.
     _ => (
       Ink.all[rng.below(3)],
       List.filled_by(7, _ => Block {

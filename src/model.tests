@@ -14,7 +14,7 @@ pub fn Bounds.has(self, other: Bounds) -> Bool {
 // All in dots. `place` is the frame's position among the `frames` that were kept.
 pub data Setup { strip: Int, frames: Int, place: Int, line: Int, noticeable: Int }
 
-type Dot = (Int, Int)
+pub type Dot = (Int, Int)
 
 fn mark(grid: Grid, x: Int, y: Int) -> u8? { grid.get(y)?.get(x) }
 
@@ -156,6 +156,33 @@ pub fn hairlines(grid: Grid, setup: Setup) -> List<Bounds> {
   groups(grid, fine)
     .map(group => bounds(group))
     .filter(box => max(box.right - box.left, box.bottom - box.top) >= setup.noticeable)
+}
+
+// Returns the stretch of a dot's row that's of its color and tall enough to print.
+fn tall_stretch(grid: Grid, dot: Dot, line: Int) -> List<Dot> {
+  tall = stretch(grid, dot, (1, 0)).filter(other => {
+    column = stretch(grid, other, (0, 1))
+    column.size >= line or is_margin(grid, column, (0, 1))
+  })
+
+  groups(grid, tall).first_where(group => group.has(dot)) else []
+}
+
+// Returns the dots of each detail that's lost, leaving out short tips and necks.
+pub fn lost_dots(grid: Grid, setup: Setup) -> List<List<Dot>> {
+  var lost = List<Dot>(), fine = Set<Dot>()
+  for dot in all_dots(grid) {
+    run = tall_stretch(grid, dot, setup.line)
+    if not is_margin(grid, run, (1, 0)) and not is_held(grid, run, setup) { lost.push(dot) }
+    if run.size < setup.line { _ = fine.add(dot) }
+  }
+
+  groups(grid, lost).filter(group => {
+    (box, hair) = (bounds(group), group.filter(dot => fine.has(dot)))
+    box.bottom - box.top >= setup.noticeable
+      or hair.any(a => hair.any(b => b.0 + 1 - a.0 >= setup.noticeable))
+      or group.all(dot => neighbors(grid, dot).all(next => group.has(next)))
+  })
 }
 
 // Returns all that should be reported of a frame.
