@@ -25,12 +25,13 @@
 ## Other rules
 - Two frames differ by their red, green and blue, summed over every dot. If several are equally like
   their neighbors, the last of them is dropped.
-- A detail is lost where none of its frame's strips holds a finest line's width of it, or where it's
-  less than a finest line tall. Gaps between shapes count, but bare paper at the card's edge doesn't.
-- A shape or gap is lost whole, and reported whole, unless one of its frame's strips has a finest
-  line's width of it in a row, all of it at least a finest line tall. Its parts may be listed too.
-- The tip or neck of a shape that otherwise survives is reported only if it's 2 mm long or more, and
-  wide enough to cover dots. A whole outline is reported however small it is.
+- A detail is lost where it's less than a finest line tall, and where none of its frame's strips holds
+  a finest line's width of what's tall enough. Gaps between shapes count, but bare paper at the card's
+  edge doesn't. Lost dots of one color that touch are one detail.
+- The tip or neck of a shape that otherwise survives is reported only if it's 2 mm tall or more, or
+  its too fine parts span 2 mm across, and it's wide enough to cover dots. A whole shape is reported
+  however small it is.
+- Widths of strip are compared by the number of dots in the details that they'd lose.
 - Lost details are warnings. They aren't thickened or erased, and the run still succeeds.
 - The card's size is rounded down to whole dots. What's left at its right edge after the last whole
   strip stays blank.

@@ -1,7 +1,7 @@
 // Takes a card from what its maker asks for to what gets printed.
-import ./details { Detail, Limits }
+import ./details { Detail, Limits, Rows }
 import ./drawing { Area, Drawing }
-import ./raster { Line, Raster }
+import ./raster { Raster }
 import ./reel { Differences, Reel, cut_to, measures }
 import ./slivers
 import ./stripes { FrameCount, Stripes, candidates }
@@ -53,10 +53,10 @@ spec fn has_room(request: Request, frames: Int) -> Bool {
 // A pattern, and the details that each frame would lose to it.
 data Trial { stripes: Stripes, lost: List<List<Detail>>, dots_lost: Int }
 
-fn Trial.new(stripes: Stripes, rows: [List<Line>], limits: Limits) -> Trial {
+fn Trial.new(stripes: Stripes, rows: [Rows]) -> Trial {
   claim result.stripes == stripes
 
-  lost = List.filled_by(rows.size, place => details.too_narrow(rows[place], place, stripes, limits))
+  lost = List.filled_by(rows.size, place => rows[place].lost(place, stripes))
   Trial { stripes, lost, dots_lost: lost.sum(found => found.sum(detail => detail.dots)) }
 }
 
@@ -66,11 +66,11 @@ fn best_trial(choices: [Stripes], frames: [Raster], limits: Limits) -> Trial {
   require not choices.is_empty()
   claim choices.has(result.stripes)
 
-  rows = frames.map(frame => frame.rows())
-  var best = Trial(choices[0], rows, limits)
+  rows = frames.map(frame => Rows(frame, limits))
+  var best = Trial(choices[0], rows)
   for stripes in choices[1..] {
     if best.dots_lost == 0 { break }
-    trial = Trial(stripes, rows, limits)
+    trial = Trial(stripes, rows)
     if trial.dots_lost < best.dots_lost { best = trial }
   }
 
@@ -78,17 +78,10 @@ fn best_trial(choices: [Stripes], frames: [Raster], limits: Limits) -> Trial {
 }
 
 // Returns all that a frame loses, largest first. A speck that's found in two ways is listed once.
-fn Trial.all_lost(
-  self,
-  place: Size,
-  frame: Raster,
-  drawing: Drawing,
-  limits: Limits,
-) -> List<Detail> {
-  whole = details.lost_whole(frame, place, @stripes, limits.line)
+fn Trial.all_lost(self, place: Size, frame: Raster, drawing: Drawing) -> List<Detail> {
   missed = drawing.between_dots() + slivers.find(drawing, frame)
   unseen = missed.map(area => Detail { cause: :too_fine, area, dots: 0 })
-  var found = @lost[place] + details.too_flat(frame, limits) + whole + unseen, listed = Set<Area>()
+  var found = @lost[place] + unseen, listed = Set<Area>()
   found.sort_by(detail => (-detail.dots, detail.area.down.start, detail.area.across.start))
   found.retain(detail => listed.add(detail.area))
   found
@@ -171,7 +164,7 @@ pub fn Design.new(request: Request, drawings: [Drawing]) -> Design {
 
   best = best_trial(choices, frames, limits)
   lost = List.filled_by(frames.size, place => {
-    best.all_lost(place, frames[place], drawings[reel.kept[place]], limits)
+    best.all_lost(place, frames[place], drawings[reel.kept[place]])
   })
 
   picture = raster.interleave(frames, best.stripes, card)

@@ -1,7 +1,7 @@
 // Finds the parts of a frame that are too narrow to survive. A gap between shapes counts too.
 import graph
 import ./drawing { Area }
-import ./raster { Line, Raster, Run }
+import ./raster { Color, Line, Raster, Run }
 import ./stripes { Span, Stripes }
 import ./units { Dots }
 
@@ -17,20 +17,53 @@ pub data Detail { cause: Cause, area: Area, dots: Int }
 // neck of something that survives only counts if it's `noticeable` dots long.
 pub data Limits { line: Dots, noticeable: Dots }
 
-// Lost runs of one color that touch. They're in `lines`, and lie `along` them.
-data Patch { lines: Span, along: Span, dots: Int, longest_run: Int, is_attached: Bool }
+// This is added to the color of a dot whose run is too thin from top to bottom to print.
+const flat: Color = 1 << 24
+
+fn ink(run: Run) -> Color { run.color % flat }
+
+// A frame's rows, in which flat dots have runs of their own.
+pub type Rows { lines: List<Line>, limits: Limits }
+
+pub fn Rows.new(frame: Raster, limits: Limits) -> Rows {
+  columns = frame.columns.map(column => {
+    var marked = Line.blank(0)
+    for run in column.runs {
+      is_flat = run.end - run.start < limits.line and not is_margin(run, column)
+      marked.extend_to(run.end, if is_flat { run.color + flat } else { run.color })
+    }
+
+    marked
+  })
+
+  Rows { lines: Raster { columns }.rows(), limits }
+}
+
+// Bare paper at the card's edge is no detail, however narrow it is.
+fn is_margin(run: Run, line: Line) -> Bool {
+  run.color == raster.paper and (run.start == 0 or run.end == line.size())
+}
+
+// Lost runs of one ink that touch. `fine` spans the columns of those that the printer can't make,
+// and `is_bold` says that it can make some.
+data Patch { area: Area, dots: Int, fine: Span?, is_bold: Bool, is_attached: Bool = false }
 
 fn Patch.joined(self, other: Patch) -> Patch {
   Patch {
-    lines: @lines.joined(other.lines),
-    along: @along.joined(other.along),
+    area: @area.joined(other.area),
     dots: @dots + other.dots,
-    longest_run: max(@longest_run, other.longest_run),
+    fine: @fine.map(span => span.joined(other.fine else span)) else other.fine,
+    is_bold: @is_bold or other.is_bold,
     is_attached: @is_attached or other.is_attached,
   }
 }
 
-// Visits the positions of each two runs of one color that touch, if only at a corner.
+// Width only counts where it's too fine, since a wide bar can hide 2 mm of the top of any circle.
+fn Patch.is_worth_reporting(self, noticeable: Dots) -> Bool {
+  not @is_attached or @area.down.size() >= noticeable or (@fine?.size() else 0) >= noticeable
+}
+
+// Visits the positions of each two runs of one ink that touch, if only at a corner.
 fn for_each_contact(first: Line, second: Line, visit: fn(Int, Int)) {
   var passed = 0  // How many of the second line's runs end before this one starts.
   for first_at, run in first.runs {
@@ -38,40 +71,48 @@ fn for_each_contact(first: Line, second: Line, visit: fn(Int, Int)) {
     for second_at in passed..second.runs.size {
       other = second.runs[second_at]
       if other.start > run.end { break }
-      if other.color == run.color { visit(first_at, second_at) }
+      if ink(other) == ink(run) { visit(first_at, second_at) }
     }
   }
 }
 
-fn lost_patches(lines: [Line], noticeable: Dots, survives: fn(Span) -> Bool) -> List<Patch> {
-  // Each lost run starts as a patch of its own. `ids` finds that by the run's line and position.
-  var patches = List<Patch>(), ids = Map<(Int, Int), Int>()
-  var has_loss = List.filled(lines.size, false)
-  for index, line in lines {
-    for at, run in line.runs {
-      along = Span { start: run.start, end: run.end }
-      if is_margin(run, line) or survives(along) { continue }
-      has_loss[index] = true
-      ids[(index, at)] = patches.size
-      patches.push(Patch {
-        lines: Span { start: index, end: index + 1 },
-        along,
-        dots: along.size(),
-        longest_run: along.size(),
-        is_attached: false,
-      })
-    }
+// Returns a run of row `y` as a patch of its own, unless one of the frame's strips has a printable
+// piece of it.
+fn Rows.patch_of(self, y: Size, run: Run, place: Size, stripes: Stripes) -> Patch? {
+  if is_margin(run, @lines[y]) { return none }
+  across = Span { start: run.start, end: run.end }
+  is_bold = run.color < flat and across.size() >= @limits.line
+  printed = Span { ..across, end: min(run.end, @lines[y].size() / stripes.strip * stripes.strip) }
+  if is_bold and stripes.catches(place, printed, @limits.line) { return none }
+  Patch {
+    area: Area { across, down: Span { start: y, end: y + 1 } },
+    dots: across.size(),
+    fine: if is_bold { none } else { across },
+    is_bold,
   }
+}
 
-  var sets = graph.UnionFind.new()
-  for index in 1..lines.size {
-    if not (has_loss[index - 1] or has_loss[index]) { continue }
-    for_each_contact(lines[index - 1], lines[index], (above, below) => {
-      match (ids.get((index - 1, above)), ids.get((index, below))) {
-        (some(a), some(b)) => _ = sets.union(a, b)
-        (some(lost), none) | (none, some(lost)) => patches[lost].is_attached = true
-        (none, none) => {}
+// Returns what a frame loses. `place` is its position among those that were kept. What's too flat
+// and what's too narrow are found together, so that a hairline is one detail however it bends.
+pub fn Rows.lost(self, place: Size, stripes: Stripes) -> List<Detail> {
+  // `ids` has the patch of each run in the latest row. Patches that touch are joined at the end.
+  var patches = List<Patch>(), sets = graph.UnionFind.new(), ids = List<Int?>()
+  for y, row in @lines {
+    above = replace(edit ids, List.filled(row.runs.size, none))
+    for at, run in row.runs {
+      patches.push(@patch_of(y, run, place, stripes) else continue)
+      ids[at] = patches.size - 1
+    }
+
+    for at in 1..row.runs.size {
+      if ink(row.runs[at - 1]) == ink(row.runs[at]) {
+        connect(edit patches, edit sets, ids[at - 1], ids[at])
       }
+    }
+
+    if y == 0 { continue }
+    for_each_contact(@lines[y - 1], row, (above_at, at) => {
+      connect(edit patches, edit sets, above[above_at], ids[at])
     })
   }
 
@@ -81,126 +122,20 @@ fn lost_patches(lines: [Line], noticeable: Dots, survives: fn(Span) -> Bool) -> 
     merged[root] = merged.get(root)?.joined(patch) else patch
   }
 
-  merged.values().filter(patch => not patch.is_attached or patch.lines.size() >= noticeable)
+  merged.values()
+    .filter(patch => patch.is_worth_reporting(@limits.noticeable))
+    .map(patch => Detail {
+      cause: if patch.is_bold { :hidden } else { :too_fine },
+      area: patch.area,
+      dots: patch.dots,
+    })
 }
 
-// Bare paper at the card's edge is no detail, however narrow it is.
-fn is_margin(run: Run, line: Line) -> Bool {
-  run.color == raster.paper and (run.start == 0 or run.end == line.size())
-}
-
-// Returns what's lost from side to side, because none of the frame's strips has a printable width
-// of it. `place` is the frame's position among those that were kept.
-pub fn too_narrow(rows: [Line], place: Size, stripes: Stripes, limits: Limits) -> List<Detail> {
-  picture_width = rows[0].size() / stripes.strip * stripes.strip
-  patches = lost_patches(rows, limits.noticeable, span => {
-    stripes.catches(place, Span { ..span, end: min(span.end, picture_width) }, limits.line)
-  })
-
-  patches.map(patch => Detail {
-    cause: if patch.longest_run < limits.line { :too_fine } else { :hidden },
-    area: Area { across: patch.along, down: patch.lines },
-    dots: patch.dots,
-  })
-}
-
-// Returns what's too thin from top to bottom to print, whatever the stripes are.
-pub fn too_flat(frame: Raster, limits: Limits) -> List<Detail> {
-  patches = lost_patches(frame.columns, limits.noticeable, span => span.size() >= limits.line)
-  patches.map(patch => Detail {
-    cause: :too_fine,
-    area: Area { across: patch.lines, down: patch.along },
-    dots: patch.dots,
-  })
-}
-
-// Returns whether a run's color goes on across all of `columns` in some row, with each of those
-// dots in a run that's at least `line` tall.
-fn is_bold_across(columns: [Line], run: Run, line: Dots) -> Bool {
-  if run.end - run.start < line { return false }
-  var rows: List<Span> = [Span { start: run.start, end: run.end }]
-  for column in columns {
-    for span in replace(edit rows, []) {
-      for other in column.runs[column.runs.partition_point(above => above.end <= span.start)..] {
-        if other.start >= span.end { break }
-        if other.color != run.color or other.end - other.start < line { continue }
-        rows.push(Span { start: max(span.start, other.start), end: min(span.end, other.end) })
-      }
-    }
-
-    if rows.is_empty() { return false }
+// Records that two runs of one ink touch. One that survives has no patch.
+fn connect(edit patches: List<Patch>, edit sets: graph.UnionFind, first: Int?, second: Int?) {
+  match (first, second) {
+    (some(a), some(b)) => _ = sets.union(a, b)
+    (some(lost), none) | (none, some(lost)) => patches[lost].is_attached = true
+    (none, none) => {}
   }
-
-  true
-}
-
-// Dots of one color that touch. `is_bold` says that the printer can make some piece of them, and
-// `is_spared` that one of the frame's strips has such a piece, or that they're the card's margin.
-data Blob { area: Area, dots: Int = 0, is_bold: Bool = false, is_spared: Bool = false }
-
-fn Blob.joined(self, other: Blob) -> Blob {
-  Blob {
-    area: Area {
-      across: @area.across.joined(other.area.across),
-      down: @area.down.joined(other.area.down),
-    },
-    dots: @dots + other.dots,
-    is_bold: @is_bold or other.is_bold,
-    is_spared: @is_spared or other.is_spared,
-  }
-}
-
-// Returns the shapes and gaps that are lost whole. The searches above miss some, such as a small
-// cross of hairlines, since each search takes one arm for the tip of the other.
-pub fn lost_whole(frame: Raster, place: Size, stripes: Stripes, line: Dots) -> List<Detail> {
-  columns = frame.columns
-  picture_width = columns.size / stripes.strip * stripes.strip
-
-  // `ids` has the blob of each run in the latest column. Blobs that meet later are joined at the
-  // end.
-  var blobs = List<Blob>(), sets = graph.UnionFind.new(), ids = List<Int?>()
-  for x, column in columns {
-    left = replace(edit ids, List.filled(column.runs.size, none))
-    if x > 0 {
-      for_each_contact(columns[x - 1], column, (left_at, at) => {
-        id = left[left_at] else panic("each earlier run has a blob")
-        if ids[at] is some(known) { _ = sets.union(known, id) } else { ids[at] = id }
-      })
-    }
-
-    across = Span { start: x, end: x + 1 }
-    is_in_strip =
-      x < picture_width and stripes.catches(place, Span { start: x, end: x + line }, line)
-    for at, run in column.runs {
-      area = Area { across, down: Span { start: run.start, end: run.end } }
-      id = ids[at] else blobs.size
-      if id == blobs.size { blobs.push(Blob { area }) }
-      ids[at] = id
-
-      edit blob = blobs[id]
-      is_news = if is_in_strip { not blob.is_spared } else { not blob.is_bold }
-      is_bold =
-        is_news and x + line <= columns.size and is_bold_across(columns[x + 1..x + line], run, line)
-      is_edge =
-        is_margin(run, column) or (run.color == raster.paper and (x == 0 or x + 1 == columns.size))
-      blob = blob.joined(Blob {
-        area,
-        dots: area.down.size(),
-        is_bold,
-        is_spared: is_edge or (is_bold and is_in_strip),
-      })
-    }
-  }
-
-  var merged = Map<Int, Blob>()
-  for id, blob in blobs {
-    root = sets.find(id)
-    merged[root] = merged.get(root)?.joined(blob) else blob
-  }
-
-  merged.values().filter(blob => not blob.is_spared).map(blob => Detail {
-    cause: if blob.is_bold { :hidden } else { :too_fine },
-    area: blob.area,
-    dots: blob.dots,
-  })
 }

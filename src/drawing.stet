@@ -17,6 +17,11 @@ pub data Shape { outlines: List<Outline>, color: Color, rule: FillRule }
 // A rectangle of dots.
 pub data Area { across: Span, down: Span }
 
+// Returns the smallest area that covers both.
+pub fn Area.joined(self, other: Area) -> Area {
+  Area { across: @across.joined(other.across), down: @down.joined(other.down) }
+}
+
 // Where a frame's page lies on the card: its corners, and the dots between them.
 pub type Page { low: Point, high: Point, pub readonly dots: Area }
 

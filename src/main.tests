@@ -338,7 +338,8 @@ fn check_card(film: [(Ink, Blocks)], line: Few, pitch: Int) {
     (grid, setup) =
       (grids[kept[place]], Setup { strip, frames: kept.size, place, line, noticeable: 4 })
     expect model.vanished(grid, setup).all(shape => rings.has(shape))
-    expect model.hairlines(grid, setup).all(hair => rings.any(ring => ring.has(hair)))
+    parts = model.hairlines(grid, setup) + model.narrow_or_flat(grid, setup)
+    expect parts.all(part => rings.any(ring => ring.has(part)))
     expect Set.of(rings) == model.lost(grid, setup) and Set.of(rings).size == rings.size
     expect sheet.contains("Frame {kept[place] + 1}: {rings.size} lost")
     check_listed(said, names[kept[place]], rings)

@@ -124,6 +124,12 @@ fn lost_parts(grid: Grid, step: Dot, setup: Setup, survives: fn([Dot]) -> Bool) 
   })
 }
 
+// Returns what's lost just from side to side, and what's lost just from top to bottom.
+pub fn narrow_or_flat(grid: Grid, setup: Setup) -> List<Bounds> {
+  narrow = lost_parts(grid, (1, 0), setup, run => is_held(grid, run, setup))
+  narrow + lost_parts(grid, (0, 1), setup, run => run.size >= setup.line)
+}
+
 // Returns the shapes and gaps of which the card shows nothing that the printer can make.
 pub fn vanished(grid: Grid, setup: Setup) -> List<Bounds> {
   groups(grid, all_dots(grid))
@@ -187,7 +193,5 @@ pub fn lost_dots(grid: Grid, setup: Setup) -> List<List<Dot>> {
 
 // Returns all that should be reported of a frame.
 pub fn lost(grid: Grid, setup: Setup) -> Set<Bounds> {
-  narrow = lost_parts(grid, (1, 0), setup, run => is_held(grid, run, setup))
-  flat = lost_parts(grid, (0, 1), setup, run => run.size >= setup.line)
-  Set.of(narrow + flat + vanished(grid, setup))
+  Set.of(lost_dots(grid, setup).map(detail => bounds(detail)))
 }
