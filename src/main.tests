@@ -146,6 +146,19 @@ test "a hairline that a later shape leaves is reported" with scenarios {
   })
 }
 
+test "a long hairline between the dots is reported, though the rest of its outline shows"
+    with scenarios {
+  body = each(
+    "<path d='M0 0h10v5h40v.3H10V10H0z'/>",
+    "<path d='M10 5h40v5H10z'/><path d='M0 5.3h60V8H0z' fill='white'/>",
+  )
+  with_tool(() => {
+    write_file("hair", "<svg viewBox='0 0 60 10'>{body}</svg>")
+    expect run_command("hair d --card 6x1 --dpi 254 --line 0.2 --pitch 0.4 -o out").stdout
+      .ends_with("  hair: 4 x 0.1 mm at 1 across, 0.5 down is finer than the printer's line\n")
+  })
+}
+
 test "a long list of details is cut short, but all are ringed" with scenarios {
   specks = List.filled_by(7, at => "M{4 * at + 2} 2h2v2h-2z").join("")
   with_tool(() => {
