@@ -1,0 +1,92 @@
+import vectors { vec2 }
+import ./drawing { Outline, Page, Point, Shape }
+import ./pen { Transform }
+import ./sketches { Ink }
+
+// At 127 dpi a dot is 0.2 mm, so this card is 60 dots square, its line is 2 and 2 mm takes 10.
+const request = Request {
+  size: CardSize { width: Length { microns: 12_000 }, height: Length { microns: 12_000 } },
+  line: Length { microns: 400 },
+  dpi: 127,
+  pitch: Length { microns: 800 },
+  slide: Length { microns: 800 },
+}
+
+type Degrees = Int where 0 <= it < 360
+type Hundredths = Int where 0 <= it < 100
+type Thickness = Int where 12 <= it <= 60  // In hundredths of a dot.
+
+// Turns a figure about the middle of the card, and moves it by part of a dot.
+data Pose { degrees: Degrees, is_square: Bool, right: Hundredths, down: Hundredths }
+
+fn Pose.place(self, corners: [(F64, F64)]) -> Outline {
+  turn = Transform.rotation(F64(if @is_square { @degrees / 90 * 90 } else { @degrees }))
+  origin = vec2(30.0 + F64(@right) / 100.0, 30.0 + F64(@down) / 100.0)
+  corners.map(((x, y)) => turn.apply(vec2(x, y)) + origin)
+}
+
+fn Pose.box(self, left: F64, top: F64, right: F64, bottom: F64) -> Outline {
+  @place([(left, top), (right, top), (right, bottom), (left, bottom)])
+}
+
+fn shape(outline: Outline, ink: Ink) -> Shape {
+  Shape { outlines: [outline], color: ink.color, rule: :nonzero }
+}
+
+fn lost_from(shapes: List<Shape>) -> List<Detail> {
+  drawn = Drawing { page: Page(vec2(0.0, 0.0), vec2(60.0, 60.0), request.card()), shapes }
+  Design(request, [drawn, drawn]).lost[0]
+}
+
+// A ring stands off from its detail by at least 2 dots.
+fn is_ringed(point: Point, lost: [Detail]) -> Bool {
+  lost.any(detail => {
+    Area { across, down } = detail.area
+    F64(across.start - 2) <= point.x <= F64(across.end + 2)
+      and F64(down.start - 2) <= point.y <= F64(down.end + 2)
+  })
+}
+
+test "a long hairline is ringed from end to end, however it's made and however it lies" (
+  pose: Pose,
+  thickness: Thickness,
+) {
+  // Each has a hairline from 0 to 18 along the x axis, and a bold part of the same outline.
+  hair = F64(thickness) / 100.0
+  whisker = pose.place([
+    (-12.0, -6.0),
+    (0.0, -6.0),
+    (0.0, 0.0),
+    (18.0, 0.0),
+    (18.0, hair),
+    (0.0, hair),
+    (0.0, 6.0),
+    (-12.0, 6.0),
+  ])
+  block = shape(pose.box(-12.0, 0.0, 18.0, 20.0), :black)
+  shapes: List<Shape> = each(
+    [shape(whisker, :black)],
+    [shape(pose.box(-99.0, -99.0, 99.0, 99.0), :red), shape(whisker, :white)],
+    [block, shape(pose.box(0.0, hair, 20.0, 10.0), each(Ink.white, Ink.red))],
+    [block, shape(pose.box(0.0, -12.0, 18.0, -hair), :black)],
+  )
+
+  lost = lost_from(shapes)
+  expect pose.place([(2.0, 0.0), (9.0, 0.0), (16.0, 0.0)]).all(point => is_ringed(point, lost))
+}
+
+test "the corners of bold shapes, and seams that rounding leaves, aren't taken for hairlines" (
+  pose: Pose,
+) {
+  shapes: List<Shape> = each(
+    [shape(pose.box(-15.0, -15.0, 15.0, 15.0), :black)],
+    [shape(pose.place([(-15.0, -15.0), (20.0, 0.0), (-15.0, 15.0)]), :red)],
+    [
+      shape(pose.box(-15.0, -15.0, 0.0, 15.0), :red),
+      shape(pose.box(0.03, -15.0, 15.0, 15.0), :black),
+    ],
+  )
+
+  // A seam that happens to cross a dot's center does leave a speck.
+  expect lost_from(shapes).all(detail => detail.dots > 0)
+}
