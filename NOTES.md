@@ -7,10 +7,14 @@
 - **Are the first and last frames neighbors?** Here they are, since the overlay shows the first
   again right after the last. So either of them can be dropped.
 - **How are frames given?** Here, as one SVG file each, which any drawing program can save.
-- **Is a sliver under a dot wide a shape?** A whole outline always is. Where other outlines hide all
-  but such a sliver of one, it's reported only if it's at the middle of one of that outline's edges
-  (about eight are tried), and no edge's middle shows in the dots. Finding every one for rule 6 would
-  take exact clipping of each shape by those above it.
+- **How fine can a sliver be, and still count as a shape?** A whole outline always counts. So does a
+  part of one, or a gap, that's a tenth of a dot wide and about three dots long. Rounded numbers leave
+  finer seams between shapes that are meant to meet, and warning of each would bury the rest. Anything
+  finer is reported only if it's at the middle of one of an outline's edges (about eight are tried),
+  and no edge's middle shows in the dots.
+- **Should a slanted line be measured straight across itself?** Here it's measured along the printer's
+  rows and columns, where a line at 45 degrees is 1.4 times as wide. So with `--line 0.25`, a straight
+  diagonal of 0.2 mm can go unreported. Measuring at every angle would catch it.
 
 ## Rules that must always hold
 1. Each strip shows exactly one of my frames, and the frames repeat in strict order.
@@ -29,8 +33,7 @@
   a finest line's width of what's tall enough. Gaps between shapes count, but bare paper at the card's
   edge doesn't. Lost dots of one color that touch are one detail.
 - The tip or neck of a shape that otherwise survives is reported only if it's 2 mm tall or more, or
-  its too fine parts span 2 mm across, and it's wide enough to cover dots. A whole shape is reported
-  however small it is.
+  its too fine parts span 2 mm across. A whole shape is reported however small it is.
 - Widths of strip are compared by the number of dots in the details that they'd lose.
 - Lost details are warnings. They aren't thickened or erased, and the run still succeeds.
 - The card's size is rounded down to whole dots. What's left at its right edge after the last whole

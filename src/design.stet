@@ -1,6 +1,7 @@
 // Takes a card from what its maker asks for to what gets printed.
 import ./details { Detail, Limits, Rows }
 import ./drawing { Area, Drawing }
+import ./hairlines
 import ./raster { Raster }
 import ./reel { Differences, Reel, cut_to, measures }
 import ./slivers
@@ -78,9 +79,18 @@ fn best_trial(choices: [Stripes], frames: [Raster], limits: Limits) -> Trial {
 }
 
 // Returns all that a frame loses, largest first. A speck that's found in two ways is listed once.
-fn Trial.all_lost(self, place: Size, frame: Raster, drawing: Drawing) -> List<Detail> {
+fn Trial.all_lost(
+  self,
+  place: Size,
+  frame: Raster,
+  drawing: Drawing,
+  limits: Limits,
+) -> List<Detail> {
   missed = drawing.between_dots() + slivers.find(drawing, frame)
-  unseen = missed.map(area => Detail { cause: :too_fine, area, dots: 0 })
+  known = missed + @lost[place].map(detail => detail.area)
+  hairs = hairlines.find(drawing, frame, limits.noticeable)
+    .filter(hair => not known.any(area => area.is_near(hair)))
+  unseen = (missed + hairs).map(area => Detail { cause: :too_fine, area, dots: 0 })
   var found = @lost[place] + unseen, listed = Set<Area>()
   found.sort_by(detail => (-detail.dots, detail.area.down.start, detail.area.across.start))
   found.retain(detail => listed.add(detail.area))
@@ -164,7 +174,7 @@ pub fn Design.new(request: Request, drawings: [Drawing]) -> Design {
 
   best = best_trial(choices, frames, limits)
   lost = List.filled_by(frames.size, place => {
-    best.all_lost(place, frames[place], drawings[reel.kept[place]])
+    best.all_lost(place, frames[place], drawings[reel.kept[place]], limits)
   })
 
   picture = raster.interleave(frames, best.stripes, card)

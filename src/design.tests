@@ -75,6 +75,33 @@ test "a long hairline is ringed from end to end, however it's made and however i
   expect pose.place([(2.0, 0.0), (9.0, 0.0), (16.0, 0.0)]).all(point => is_ringed(point, lost))
 }
 
+fn check_short_hairline(pose: Pose) {
+  bar = shape(pose.box(-10.0, 0.0, 5.0, 10.0), :black)
+  cover = shape(
+    pose.place([(-12.0, -2.0), (0.0, -2.0), (0.0, 0.2), (7.0, 0.2), (7.0, 12.0), (-12.0, 12.0)]),
+    :white,
+  )
+  expect is_ringed(pose.place([(2.5, 0.0)])[0], lost_from([bar, cover]))
+
+  notch = shape(pose.box(0.0, 0.2, 7.0, 12.0), :white)
+  expect lost_from([bar, notch]).all(detail => detail.dots > 0)
+}
+
+test "a short hairline is reported if it's all that's left of a shape, but not as a tip" (
+  pose: Pose,
+) {
+  check_short_hairline(pose)
+}
+
+test "so it is where edges run through the dots' centers" {
+  check_short_hairline(Pose {
+    degrees: each(45, 135, 225, 315),
+    is_square: false,
+    right: 0,
+    down: 0,
+  })
+}
+
 test "the corners of bold shapes, and seams that rounding leaves, aren't taken for hairlines" (
   pose: Pose,
 ) {
@@ -83,7 +110,7 @@ test "the corners of bold shapes, and seams that rounding leaves, aren't taken f
     [shape(pose.place([(-15.0, -15.0), (20.0, 0.0), (-15.0, 15.0)]), :red)],
     [
       shape(pose.box(-15.0, -15.0, 0.0, 15.0), :red),
-      shape(pose.box(0.03, -15.0, 15.0, 15.0), :black),
+      shape(pose.box(0.05, -15.0, 15.0, 15.0), :black),
     ],
   )
 

@@ -29,7 +29,7 @@ pub fn Rows.new(frame: Raster, limits: Limits) -> Rows {
   columns = frame.columns.map(column => {
     var marked = Line.blank(0)
     for run in column.runs {
-      is_flat = run.end - run.start < limits.line and not is_margin(run, column)
+      is_flat = run.end - run.start < limits.line and not column.is_margin(run)
       marked.extend_to(run.end, if is_flat { run.color + flat } else { run.color })
     }
 
@@ -37,11 +37,6 @@ pub fn Rows.new(frame: Raster, limits: Limits) -> Rows {
   })
 
   Rows { lines: Raster { columns }.rows(), limits }
-}
-
-// Bare paper at the card's edge is no detail, however narrow it is.
-fn is_margin(run: Run, line: Line) -> Bool {
-  run.color == raster.paper and (run.start == 0 or run.end == line.size())
 }
 
 // Lost runs of one ink that touch. `fine` spans the columns of those that the printer can't make,
@@ -79,7 +74,7 @@ fn for_each_contact(first: Line, second: Line, visit: fn(Int, Int)) {
 // Returns a run of row `y` as a patch of its own, unless one of the frame's strips has a printable
 // piece of it.
 fn Rows.patch_of(self, y: Size, run: Run, place: Size, stripes: Stripes) -> Patch? {
-  if is_margin(run, @lines[y]) { return none }
+  if @lines[y].is_margin(run) { return none }
   across = Span { start: run.start, end: run.end }
   is_bold = run.color < flat and across.size() >= @limits.line
   printed = Span { ..across, end: min(run.end, @lines[y].size() / stripes.strip * stripes.strip) }

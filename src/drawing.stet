@@ -1,7 +1,7 @@
 // Filled shapes, and the dots that they cover. Coordinates are in dots from the card's top left
 // corner, and a dot is covered if its center is.
 import vectors { vec2 }
-import ./raster { Color, Raster, Run }
+import ./raster { Color, Line, Raster, Run }
 import ./stripes { Span }
 import ./units { Card }
 
@@ -20,6 +20,13 @@ pub data Area { across: Span, down: Span }
 // Returns the smallest area that covers both.
 pub fn Area.joined(self, other: Area) -> Area {
   Area { across: @across.joined(other.across), down: @down.joined(other.down) }
+}
+
+// Returns whether each side is within a dot of the other's.
+pub fn Area.is_near(self, other: Area) -> Bool {
+  [(@across, other.across), (@down, other.down)].all(((a, b)) => {
+    (a.start - b.start).abs() <= 1 and (a.end - b.end).abs() <= 1
+  })
 }
 
 // Where a frame's page lies on the card: its corners, and the dots between them.
@@ -101,6 +108,39 @@ pub fn Drawing.render(self, card: Card) -> Raster {
   }
 
   picture
+}
+
+fn Shape.moved(self, place: fn(Point) -> Point) -> Shape {
+  Shape { ..self, outlines: @outlines.map(outline => outline.map(place)) }
+}
+
+// Returns the colors down the middle of each column, in `steps` for each dot, to the page's foot.
+pub fn Drawing.fine_columns(self, steps: Int) -> List<Line> {
+  stretch = F64(steps)
+  reach = Span { start: 0, end: (@page.dots.down.end + 1) * steps }
+  down = Span {
+    start: first_dot(@page.low.y * stretch, reach),
+    end: first_dot(@page.high.y * stretch, reach),
+  }
+
+  var columns = List.filled(@page.dots.across.end, Line.blank(down.end))
+  for shape in @shapes {
+    stretched = shape.moved(point => vec2(point.x, point.y * stretch))
+    stretched.for_each_run(Area { ..@page.dots, down }, (x, run) => columns[x].paint(run))
+  }
+
+  columns
+}
+
+fn transpose(point: Point) -> Point { vec2(point.y, point.x) }
+
+// Returns the drawing with its rows for columns.
+pub fn Drawing.transposed(self) -> Drawing {
+  dots = Area { across: @page.dots.down, down: @page.dots.across }
+  Drawing {
+    page: Page { low: transpose(@page.low), high: transpose(@page.high), dots },
+    shapes: @shapes.map(shape => shape.moved(transpose)),
+  }
 }
 
 // Returns whether a straight edge comes onto the page, by more than a rounding error.

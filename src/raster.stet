@@ -23,6 +23,11 @@ pub fn Line.blank(size: Int) -> Line {
 
 pub fn Line.size(self) -> Int { @runs.last()?.end else 0 }
 
+// Bare paper at the card's edge is no detail, however narrow it is.
+pub fn Line.is_margin(self, run: Run) -> Bool {
+  run.color == paper and (run.start == 0 or run.end == @size())
+}
+
 // Adds dots of one color, if the line doesn't reach `end` yet.
 pub fn Line.extend_to(edit self, end: Int, color: Color) {
   start = @size()
@@ -71,6 +76,13 @@ pub data Raster { columns: List<Line> }
 
 pub fn Raster.blank(card: Card) -> Raster {
   Raster { columns: List.filled(card.width, Line.blank(card.height)) }
+}
+
+// Returns a dot's color, or none if it's off the picture.
+pub fn Raster.color_at(self, x: Int, y: Int) -> Color? {
+  column = try @columns.get(x)
+  if not (0 <= y < column.size()) { return none }
+  column.runs[column.runs.partition_point(run => run.end <= y)].color
 }
 
 pub fn Raster.rows(self) -> List<Line> {
