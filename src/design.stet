@@ -117,6 +117,13 @@ pub type Design {
   claim @stripes.strip * @stripes.frames <= @card.width
   claim @stripes.strip * @stripes.frames * 25_400 <= @request.slide.microns * @request.dpi
 
+  // A slit and a bar take up no more than the pitch that was asked for, or a fortieth of the card.
+  claim if @request.pitch is some(most) {
+    @stripes.strip * @stripes.frames * 25_400 <= most.microns * @request.dpi
+  } else {
+    40 * @stripes.strip * @stripes.frames <= @card.width
+  }
+
   // The picture is made of whole strips, and each shows its own frame.
   claim @frames.size == @stripes.frames and @reel.kept.size == @stripes.frames
   claim @picture.columns.size % @stripes.strip == 0

@@ -76,6 +76,10 @@ fn save(out: Path, unsaved: [(Text, Text)], frames: [cli.File]) {
     check_not_a_frame(out, staged, frames) returned _
   }
 
+  claim before io.Folder.open_or_create(opened) { opened == out }
+
+  // The later sheets go to the same folder, and are checked against the same frames.
+  claim before save(rest_out, _, rest_frames) { rest_out == out and rest_frames == frames }
   claim never uses files except [
     files.read,
     io.Folder.open_or_create,
@@ -93,6 +97,9 @@ fn save(out: Path, unsaved: [(Text, Text)], frames: [cli.File]) {
 }
 
 fn run(options: Options) {
+  // The sheets go where they were asked for, and are checked against every frame that was given.
+  claim before save(out, _, frames) { out == options.out.path() and frames == options.frames }
+
   request = Request {
     size: options.card,
     line: options.line,
