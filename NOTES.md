@@ -10,11 +10,14 @@
 - **How fine can a sliver be, and still count as a shape?** A whole outline always counts. So does a
   part of one, or a gap, that's a tenth of a dot wide and about three dots long. Rounded numbers leave
   finer seams between shapes that are meant to meet, and warning of each would bury the rest. Anything
-  finer is reported only if it's at the middle of one of an outline's edges (about eight are tried),
-  and no edge's middle shows in the dots.
+  finer or shorter is reported only if it's at the middle of one of an outline's edges (about eight
+  are tried), and no edge's middle shows in the dots.
 - **Should a slanted line be measured straight across itself?** Here it's measured along the printer's
   rows and columns, where a line at 45 degrees is 1.4 times as wide. So with `--line 0.25`, a straight
   diagonal of 0.2 mm can go unreported. Measuring at every angle would catch it.
+- **Must the four sheets change together even if the run is killed?** Here they're put in place one
+  after another, so a kill in that instant could leave a new picture beside an old overlay. Ruling
+  that out would take a new folder for each run.
 
 ## Rules that must always hold
 1. Each strip shows exactly one of my frames, and the frames repeat in strict order.
@@ -33,7 +36,8 @@
   a finest line's width of what's tall enough. Gaps between shapes count, but bare paper at the card's
   edge doesn't. Lost dots of one color that touch are one detail.
 - The tip or neck of a shape that otherwise survives is reported only if it's 2 mm tall or more, or
-  its too fine parts span 2 mm across. A whole shape is reported however small it is.
+  its too fine parts span 2 mm across. A whole outline is reported however small it is, unless it
+  touches a surviving shape of its color, and so is a tip of that.
 - Widths of strip are compared by the number of dots in the details that they'd lose.
 - Lost details are warnings. They aren't thickened or erased, and the run still succeeds.
 - The card's size is rounded down to whole dots. What's left at its right edge after the last whole
@@ -50,5 +54,5 @@
   only have `matrix` and `scale`, with commas.
 - Lengths go up to 1000 mm, in steps of a thousandth.
 - A run replaces the four sheets in its folder. All are written before any is put in place, so a full
-  disk leaves the old set, though a kill in the last instant could leave a mix.
+  disk leaves the old set. A kill can leave hidden, unfinished copies, which the next run clears.
 - The exit code is 2 for a bad option or frame, and 3 if the sheets can't be saved.
