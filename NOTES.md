@@ -1,23 +1,9 @@
 # Notes
 
 ## Open questions
-- **When must frames be dropped?** The spec doesn't say. Here, it's when one strip of each, at the
-  printer's finest line, won't fit in the widest pitch (a slit and a bar). That's a fortieth of the
-  card's width unless `--pitch` says otherwise, and never more than the overlay slides.
-- **Are the first and last frames neighbors?** Here they are, since the overlay shows the first
-  again right after the last. So either of them can be dropped.
-- **How are frames given?** Here, as one SVG file each, which any drawing program can save.
-- **How fine can a sliver be, and still count as a shape?** A whole outline always counts. So does a
-  part of one, or a gap, that's a tenth of a dot wide and about three dots long. Rounded numbers leave
-  finer seams between shapes that are meant to meet, and warning of each would bury the rest. Anything
-  finer or shorter is reported only if it's at the middle of one of an outline's edges (about eight
-  are tried), and no edge's middle shows in the dots.
-- **Should a slanted line be measured straight across itself?** Here it's measured along the printer's
-  rows and columns, where a line at 45 degrees is 1.4 times as wide. So with `--line 0.25`, a straight
-  diagonal of 0.2 mm can go unreported. Measuring at every angle would catch it.
-- **Must the four sheets change together even if the run is killed?** Here they're put in place one
-  after another, so a kill in that instant could leave a new picture beside an old overlay. Ruling
-  that out would take a new folder for each run.
+- **How large is a frame with `style="width:100%;height:100%"` and no viewBox?** With attributes of
+  100% it would have no size, and be refused. Here its `width` and `height` attributes still stand
+  in for the viewBox, so that it's accepted as it used to be.
 
 ## Rules that must always hold
 1. Each strip shows exactly one of my frames, and the frames repeat in strict order.
@@ -28,8 +14,18 @@
    rest stay in my order.
 6. A shape never vanishes from a frame without my being told.
 7. My frames' files are never written over.
+8. Every piece on a page is, dot for dot, the one that I get without `--page`, and starts on a whole
+   dot. The strips, frames, preview and details don't depend on the page.
+9. Nothing is printed in the margin, no piece or mark lies on another piece, and no mark is finer
+   than my printer's line.
+10. The picture's page and the overlay's lie the same way. Printed from a browser with its default
+    settings, an A4 or Letter page is one sheet, within a thousandth of true size.
 
 ## Other rules
+- Frames are dropped when one strip of each, at the printer's finest line, won't fit in the widest
+  pitch. That's a fortieth of the card's width unless `--pitch` says otherwise, and never more than
+  the overlay slides.
+- The first and last frames are neighbors, so either of them can be dropped.
 - Two frames differ by their red, green and blue, summed over every dot. If several are equally like
   their neighbors, the last of them is dropped.
 - A detail is lost where it's less than a finest line tall, and where none of its frame's strips holds
@@ -38,6 +34,11 @@
 - The tip or neck of a shape that otherwise survives is reported only if it's 2 mm tall or more, or
   its too fine parts span 2 mm across. A whole outline is reported however small it is, unless it
   touches a surviving shape of its color, and so is a tip of that.
+- A part of an outline, or a gap, counts as a shape if it's a tenth of a dot wide and about three dots
+  long. Anything finer or shorter is reported only if it's at the middle of one of an outline's edges
+  (about eight are tried), and no edge's middle shows in the dots.
+- A slanted line is measured along the printer's rows and columns. So with `--line 0.25`, a straight
+  diagonal of 0.2 mm can go unreported.
 - Widths of strip are compared by the number of dots in the details that they'd lose.
 - Lost details are warnings. They aren't thickened or erased, and the run still succeeds.
 - The card's size is rounded down to whole dots. What's left at its right edge after the last whole
@@ -50,9 +51,29 @@
   plain text, an attribute given twice or a second drawing.
 - A style is read as CSS is. It's refused if it can't be read, or has a property that's neither
   drawn nor known to leave solid fills alone, such as `r`, `translate` or a colored background.
+- The page's own style may set `width` or `height` to `100%`, which then counts in place of that
+  attribute. Any other size in a style is refused.
 - A transform on the page itself is refused, unless it changes nothing. In a style, a transform may
   only have `matrix` and `scale`, with commas.
 - Lengths go up to 1000 mm, in steps of a thousandth.
 - A run replaces the four sheets in its folder. All are written before any is put in place, so a full
   disk leaves the old set. A kill can leave hidden, unfinished copies, which the next run clears.
+  They're put in place one after another, so a kill in that instant can leave old sheets beside new.
 - The exit code is 2 for a bad option or frame, and 3 if the sheets can't be saved.
+
+### With `--page`
+- The page is rounded down to whole dots, and the margin up. A *step* is 3 mm or `--line`, whichever
+  is more, rounded up to whole dots.
+- Each piece (a picture or an overlay) has its own border, two steps wide. Bordered pieces sit upright
+  and edge to edge, row by row from the margin's top left corner. A page holds `--copies` pieces or
+  as many as fit, whichever is fewer.
+- The page's width and height may be swapped. Of the ways in which an overlay fits, the one taken
+  needs fewer transparencies, then fewer card sheets, and then is the one given.
+- If an overlay fits neither way, the refusal gives the smallest page that would do, to a thousandth
+  of a millimeter, and says so if that's more than `--page` takes. `--margin` and `--copies` are
+  refused without `--page`, even at their default values.
+- Marks are black, and lie in the border's outer step. Each corner has two cut marks, a step long and
+  `--line` thick in whole dots, one along each edge's line and just outside it.
+- Above and below each piece is a band, a step tall, of the first kept frame's strips or of the
+  overlay's bars. One that comes less than a step from the piece's left or right edge is left out.
+- The report gives the page's size as it was asked for, unrounded.
