@@ -73,6 +73,11 @@ fn is_understood(name: Str, value: Str) -> Bool {
     or harmless.any(start => name.starts_with(start))
 }
 
+// Returns whether a declaration leaves the page's width or height to whatever shows the file.
+fn fills_window(tag: Tag, name: Str, value: Str) -> Bool {
+  tag.depth == 0 and name is "width" | "height" and value == "100%"
+}
+
 // Returns a tag's attributes, as overridden by its style, or none if the tag isn't displayed.
 fn properties_of(tag: Tag) -> Properties? {
   styled = style.parse(tag.attributes.get("style") else "")
@@ -81,7 +86,7 @@ fn properties_of(tag: Tag) -> Properties? {
   if found.get("display")?.lower_ascii() == "none" { return none }
 
   for name, value in styled {
-    if not is_understood(name, value) {
+    if not (is_understood(name, value) or fills_window(tag, name, value)) {
       fail Refused { message: "{name} isn't supported in a style" }
     }
   }
@@ -248,7 +253,8 @@ fn check_size(size: Point) {
 
 // Returns the page's width or height, unless that's left to whatever shows the file.
 fn page_side(root: Tag, name: Str) -> F64? {
-  text = try root.attributes.get(name)
+  properties = properties_of(root) else root.attributes
+  text = try properties.get(name)
   if text == "auto" or text.ends_with("%") { return none }
   if text.strip_suffix("em")?.to_float() is some(ems) { return ems * 16.0 }
   length(root, name, 0.0)

@@ -55,6 +55,37 @@ test "a shape that's on the page but outside the viewBox is drawn" {
   expect rows_of_file(file)[0] == "#....."
 }
 
+test "a page that's styled as 100% is read as if its attributes said so" {
+  (size, meant) = each(
+    ("style='width:100%;height:100%'", "width='100%' height='100%'"),
+    ("width='6' height='4' style='width:100%;height:100%'", "width='100%' height='100%'"),
+    ("width='0' height='9vh' style='HEIGHT: 100%; width: 100% !important;'", ""),
+    ("width='6' height='4' style='width:100%'", "width='100%' height='4'"),
+    ("width='6' height='4' style='height:100%'", "width='6' height='100%'"),
+  )
+  for written in [size, meant] {
+    file = "<svg viewBox='0 0 4 4' {written}><rect x='-1' width='3' height='4'/></svg>"
+    expect rows_of_file(file)[0] == ".##..."
+  }
+}
+
+test "with no viewBox, such a page still has the size of its attributes" {
+  file =
+    "<svg width='4' height='4' style='width:100%;height:100%'><rect width='2' height='4'/></svg>"
+  expect rows_of_file(file)[0] == ".##..."
+}
+
+test "any other size in a style is refused" {
+  (root, shape) = each(
+    ("width:50%", ""),
+    ("width:100%;height:4px", ""),
+    ("max-width:100%", ""),
+    ("", "width:100%;height:100%"),
+  )
+  file = "<svg viewBox='0 0 6 4' style='{root}'><rect width='1' height='1' style='{shape}'/></svg>"
+  expect rows_of_file(file) fails scan.ParseError { .. }
+}
+
 table Align | word: Str | share: F64 {
   start     | "Min"     | 0.0
   middle    | "Mid"     | 0.5
