@@ -15,11 +15,20 @@ pub data Card { width: Dots, height: Dots }
 
 pub data Length { microns: Microns }
 pub data CardSize { width: Length, height: Length }
+pub data PageSize { width: Length, height: Length }
+
+// The edge of a page that the printer can't reach. There's no length if it reaches all of it.
+pub data Margin { length: Length? }
 
 type Millimeters = Decimal(3)
 
+// Writes a number of microns in millimeters, exactly.
+pub fn microns_text(microns: Int) -> Text {
+  Millimeters.units(microns).text().without_trailing_zeros()
+}
+
 pub Length is Shown {
-  fn text(self) -> Text { Millimeters.units(@microns).text().without_trailing_zeros() }
+  fn text(self) -> Text { microns_text(@microns) }
 }
 
 pub Length is FromText {
@@ -44,6 +53,37 @@ pub CardSize is FromText {
   }
 }
 
+pub PageSize is Shown {
+  fn text(self) -> Text { "{@width}x{@height}" }
+}
+
+pub PageSize is FromText {
+  misfit = "must be A4, Letter, or a width and a height of up to 1000 millimeters, such as 210x297"
+
+  fn read(text: Str) -> PageSize? {
+    size = try CardSize.read(match text.lower_ascii() {
+      "a4" => "210x297"
+      "letter" => "215.9x279.4"
+      else => text
+    })
+
+    PageSize { width: size.width, height: size.height }
+  }
+}
+
+pub Margin is Shown {
+  fn text(self) -> Text { microns_text(@length?.microns else 0) }
+}
+
+pub Margin is FromText {
+  misfit = "must be from 0 to 1000 millimeters, with at most three decimal places"
+
+  fn read(text: Str) -> Margin? {
+    if Millimeters.read(text.trim_suffix("mm"))?.units == 0 { return Margin { length: none } }
+    Margin { length: try Length.read(text) }
+  }
+}
+
 // Returns the fewest whole dots that are at least this long.
 pub fn Length.dots_to_cover(self, dpi: Dpi) -> Dots {
   claim (result - 1) * 25_400 < @microns * dpi <= result * 25_400
@@ -57,6 +97,9 @@ pub fn Length.dots_within(self, dpi: Dpi) -> Size {
 
   @microns * dpi / microns_per_inch
 }
+
+// Returns the fewest microns that hold so many dots.
+pub fn microns_to_hold(dots: Int, dpi: Dpi) -> Int { (dots * microns_per_inch).ceil_div(dpi) }
 
 // A sheet's width or height. An overlay is wider than its card, by the slide and up to two pitches.
 pub type SheetDots = Int where 0 <= it <= 1_600_000
