@@ -6,11 +6,12 @@ import scan
 import system
 import ./design { Design, Request, Unworkable }
 import ./drawing { Drawing }
+import ./layout { Batch, Copies, NoRoom }
 import ./report
 import ./sheets
 import ./stripes { FrameCount }
 import ./svg/frame
-import ./units { Card, CardSize, Dpi, Length }
+import ./units { Card, CardSize, Dpi, Length, Margin, PageSize }
 
 type FrameFiles = List<cli.File>
   where FrameCount.of(it.size) is not none, "needs from 2 to 400,000 files"
@@ -27,7 +28,11 @@ data Options {
   // (default: card width / 80, or up to width / 40 if that saves frames)
   pitch: Length?,
   slide: Length = Length { microns: 10_000 },  // how far the overlay moves as the card opens
-}
+  // lay the sheets out on A4, Letter or WxH pages, with marks to cut and line up by
+  page: PageSize?,
+  margin: Margin?,  // the edge of the page that the printer can't reach (default: 5)
+  copies: Copies?,  // how many cards to make, from 1 to 1000 (default: 1)
+} where page is not none or (margin is none and copies is none), "--margin and --copies need --page"
 
 Options is cli.Cli {
   frames as "FRAME"
@@ -36,6 +41,14 @@ Options is cli.Cli {
   out as "-o --out FOLDER"
   pitch as "--pitch MM"
   slide as "--slide MM"
+  page as "--page SIZE"
+  margin as "--margin MM"
+}
+
+const default_margin = Margin { length: Length { microns: 5000 } }
+
+fn Options.batch(self) -> Batch? {
+  Batch { page: try @page, margin: @margin else default_margin, copies: @copies else 1 }
 }
 
 // Only `save` changes a file.
@@ -110,9 +123,15 @@ fn run(options: Options) {
 
   card = request.card()
   design = Design(request, options.frames.map(file => read_frame(file, card)))
+  pages = options.batch().map(batch => sheets.lay_out(design, batch))
+  (picture, overlay) = match pages {
+    some(laid) => (sheets.picture_page(design, laid), sheets.overlay_page(design, laid))
+    none => (sheets.picture(design), sheets.overlay(design))
+  }
+
   files: List<(Text, Text)> = [
-    ("picture.svg", sheets.picture(design)),
-    ("overlay.svg", sheets.overlay(design)),
+    ("picture.svg", picture),
+    ("overlay.svg", overlay),
     ("preview.svg", sheets.preview(design)),
     ("details.svg", sheets.details(design)),
   ]
@@ -121,7 +140,7 @@ fn run(options: Options) {
     fail Failure.write_failed(e.unquoted())
   }
 
-  Console.print(report.summary(design, options.frames.map(file => "{file.text()}")))
+  Console.print(report.summary(design, pages, options.frames.map(file => "{file.text()}")))
 }
 
 fn report_error(exit_code: u8, message: Str) -> u8 {
@@ -133,6 +152,7 @@ fn main() -> u8 {
   run(options) catch e {
     return match e {
       Unworkable(reason) => report_error(2, reason.message)
+      NoRoom(needed) => report_error(2, report.no_room(needed))
       Failure(:bad_input(message)) => report_error(2, message)
       Failure(:write_failed(message)) => report_error(3, message)
     }

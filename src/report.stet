@@ -2,7 +2,8 @@
 import printf
 import ./design { Design }
 import ./details { Detail }
-import ./units
+import ./layout { Grid, Layout, NoRoom }
+import ./units { Microns }
 
 const details_per_frame = 5
 
@@ -30,8 +31,21 @@ fn detail_lines(design: Design, names: [Text]) -> List<Text> {
   lines
 }
 
+fn print_run(grid: Grid, file: Str) -> Text { "{grid.sheets()} of {file} ({grid.count} to a page)" }
+
+fn page_lines(design: Design, pages: Layout) -> List<Text> {
+  (pictures, overlays) = (pages.pictures, pages.overlays)
+  picture = millimeters(design, pictures.piece.width)
+  overlay = millimeters(design, overlays.piece.width)
+  [
+    "Page:    {pictures.batch.page.width} x {pictures.batch.page.height} mm",
+    "Print:   {print_run(pictures, "picture.svg")} and {print_run(overlays, "overlay.svg")}",
+    "Measure: {picture} mm between a picture's cut marks, {overlay} mm between an overlay's",
+  ]
+}
+
 // `names` has a name for each frame that was given.
-pub fn summary(design: Design, names: [Text]) -> Text {
+pub fn summary(design: Design, pages: Layout?, names: [Text]) -> Text {
   safe_names = names.map(name => printf.replace_control_chars(name))
   stripes = design.stripes
   strip = millimeters(design, stripes.strip)
@@ -49,5 +63,14 @@ pub fn summary(design: Design, names: [Text]) -> Text {
   }
 
   lines.append(detail_lines(design, safe_names))
+  if pages is some(laid) { lines.append(page_lines(design, laid)) }
   lines.join("\n")
+}
+
+// Says what size of page would do, written as `--page` takes it.
+pub fn no_room(needed: NoRoom) -> Text {
+  size = "{units.microns_text(needed.width)}x{units.microns_text(needed.height)}"
+  problem = "an overlay and its marks don't fit on --page either way round. They need {size} mm"
+  if Microns.of(max(needed.width, needed.height)) is not none { return problem }
+  "{problem}, which is more than --page takes, so try a smaller --card, --slide or --margin"
 }

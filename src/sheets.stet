@@ -2,8 +2,9 @@
 // nothing of the input but numbers, so there's nothing to escape.
 import ./design { Design }
 import ./drawing { Area }
+import ./layout { Batch, Grid, Layout, Piece }
 import ./raster { Color, Raster }
-import ./units
+import ./units { Dpi, PageSize }
 
 // What the card lies on, in the files that are meant for a screen.
 const backdrop: Color = 0xe6dcc8
@@ -31,13 +32,11 @@ fn ink_paths(picture: Raster) -> Text {
   paths.map((color, path) => filled_path(color, path)).join("\n")
 }
 
-// Wraps a sheet that's as tall as the card, to be printed at its true size. Its width and height
-// are each rounded, so they're scaled apart, or the rounding of the height would stretch the
-// strips.
-fn for_print(design: Design, width: Int, body: Str) -> Text {
-  height = design.card.height
-  across = units.millimeters(width, design.request.dpi, 6)
-  down = units.millimeters(height, design.request.dpi, 6)
+// Wraps a sheet, to be printed at its true size. Its width and height are each rounded, so they're
+// scaled apart, or the rounding of the height would stretch the strips.
+fn for_print(width: Int, height: Int, dpi: Dpi, body: Str) -> Text {
+  across = units.millimeters(width, dpi, 6)
+  down = units.millimeters(height, dpi, 6)
   """
     <svg xmlns="http://www.w3.org/2000/svg" width="{across}mm" height="{down}mm"
       viewBox="0 0 {width} {height}" preserveAspectRatio="none" shape-rendering="crispEdges">
@@ -48,7 +47,7 @@ fn for_print(design: Design, width: Int, body: Str) -> Text {
 }
 
 pub fn picture(design: Design) -> Text {
-  for_print(design, design.card.width, ink_paths(design.picture))
+  for_print(design.card.width, design.card.height, design.request.dpi, ink_paths(design.picture))
 }
 
 // The bars that start off to the left of the card, so that it's covered all through the slide.
@@ -94,7 +93,40 @@ fn bars(design: Design) -> Text {
   filled_path(raster.black, rectangles.join(""))
 }
 
-pub fn overlay(design: Design) -> Text { for_print(design, overlay_width(design), bars(design)) }
+pub fn overlay(design: Design) -> Text {
+  for_print(overlay_width(design), design.card.height, design.request.dpi, bars(design))
+}
+
+// Finds places for the design's pictures and overlays on their pages.
+pub fn lay_out(design: Design, batch: Batch) -> Layout {
+  dpi = design.request.dpi
+  Layout(batch, dpi, Piece(design.card, design.request.line, dpi), overlay_width(design))
+}
+
+// Wraps a page of pieces. The piece is written once, since it may be large and have a thousand
+// copies. Without the @page rule, a browser adds its own margins and shrinks the page to fit them.
+fn page_of(grid: Grid, piece: Str) -> Text {
+  PageSize { width, height } = grid.batch.page
+  copies = List.filled_by(grid.count, index => {
+    place = grid.place(index)
+    "<use href=\"#piece\" x=\"{place.across.start}\" y=\"{place.down.start}\"/>"
+  })
+
+  body = """
+    <style>@page \{ size: {width}mm {height}mm; margin: 0 }</style>
+    <defs><g id="piece">
+    {piece}
+    </g></defs>
+    {copies.join("\n")}
+    """
+  for_print(width.dots_within(grid.dpi), height.dots_within(grid.dpi), grid.dpi, body)
+}
+
+pub fn picture_page(design: Design, pages: Layout) -> Text {
+  page_of(pages.pictures, ink_paths(design.picture))
+}
+
+pub fn overlay_page(design: Design, pages: Layout) -> Text { page_of(pages.overlays, bars(design)) }
 
 // About how many pixels the preview's longer side has.
 const preview_pixels = 1100

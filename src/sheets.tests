@@ -197,3 +197,87 @@ test "the preview shows one frame at each step of its slide, in turn" (
     }
   }
 }
+
+// Reads a page back from its SVG, dot for dot, with each <use> replaced by what it names.
+fn printed_page(page: Str) -> List<Text> {
+  all = tags.parse(page)
+  [0, 0, width, height] = whole_numbers(attribute(all[0], "viewBox")) else panic("four numbers")
+  expect all[1..4].map(tag => (tag.name, tag.depth)) == [("style", 1), ("defs", 1), ("g", 2)]
+  expect all[4..].all(tag => (tag.name, tag.depth) is ("path", 3) | ("use", 1))
+
+  piece = all
+    .filter(tag => tag.name == "path")
+    .map(tag => "<path d='{attribute(tag, "d")}' fill='{attribute(tag, "fill")}'/>")
+    .join("")
+  copies = all.filter(tag => tag.name == "use").map(tag => {
+    expect attribute(tag, "href") == "#{attribute(all[3], "id")}"
+    [x, y] = ["x", "y"].filter_map(name => attribute(tag, name).to_int()) else panic("whole dots")
+    "<g transform='translate({x} {y})'>{piece}</g>"
+  })
+
+  size = Card { width, height }
+  file = "<svg viewBox='0 0 {width} {height}'>{copies.join("")}</svg>"
+  to_rows(frame.parse(file, size).render(size))
+}
+
+// At 25 dpi, a dot is 1.016 mm, and 3 mm takes three.
+fn at_25_dpi(dots: Int) -> Length { Length { microns: dots * 1016 } }
+
+type LineDots = Int where 1 <= it <= 4
+type Extra = Int where 0 <= it <= 8
+
+fn coarse_design(triangles: Triangles, line: LineDots, extra_pitch: Extra) -> Design {
+  request = Request {
+    size: CardSize { width: at_25_dpi(card.width), height: at_25_dpi(card.height) },
+    line: at_25_dpi(line),
+    dpi: 25,
+    pitch: at_25_dpi(2 * line + extra_pitch),
+    slide: at_25_dpi(16),
+  }
+
+  Design(request, triangles.map(drawing_of))
+}
+
+// Returns a piece's dots with its border around them.
+fn bordered(piece: [Text], step: Int) -> List<Text> {
+  side = ".".repeat(2 * step)
+  blank = List.filled(2 * step, ".".repeat(piece[0].size + 4 * step))
+  blank + piece.map(row => "{side}{row}{side}") + blank
+}
+
+// Checks that a page has `count` of a bordered piece, row by row inside the margin, and no more
+// ink.
+fn check_page(page: [Text], cell: [Text], margin: Int, count: Int) {
+  (width, height) = (cell[0].size, cell.size)
+  (columns, rows) = ((page[0].size - 2 * margin) / width, (page.size - 2 * margin) / height)
+  expect count <= columns * rows
+  for y, row in page {
+    wanted = List.filled_by(columns, column => {
+      is_filled = y >= margin and (y - margin) / height * columns + column < count
+      if is_filled { cell[(y - margin) % height] } else { ".".repeat(width) }
+    })
+
+    expect row == "{".".repeat(margin)}{wanted.join("")}".pad_end(row.size, '.')
+  }
+}
+
+test "a page has the very pieces that are printed without one" (
+  triangles: Triangles,
+  line: LineDots,
+  extra_pitch: Extra,
+  margin: Extra,
+  extra_copies: Extra,
+) {
+  made = coarse_design(triangles, line, extra_pitch)
+  pages = lay_out(made, Batch {
+    page: PageSize { width: at_25_dpi(170), height: at_25_dpi(75) },
+    margin: units.Margin { length: if margin == 0 { none } else { at_25_dpi(margin) } },
+    copies: 1 + extra_copies,
+  })
+
+  step = max(line, 3)
+  (pictures, overlays) = (picture_page(made, pages), overlay_page(made, pages))
+  (under, over) = (bordered(printed(picture(made)), step), bordered(printed(overlay(made)), step))
+  check_page(printed_page(pictures), under, margin, pages.pictures.count)
+  check_page(printed_page(overlays), over, margin, pages.overlays.count)
+}
