@@ -3,6 +3,7 @@
 import ./design { Design }
 import ./drawing { Area }
 import ./layout { Batch, Grid, Layout, Piece }
+import ./marks
 import ./raster { Color, Raster }
 import ./units { Dpi, PageSize }
 
@@ -105,8 +106,12 @@ pub fn lay_out(design: Design, batch: Batch) -> Layout {
 
 // Wraps a page of pieces. The piece is written once, since it may be large and have a thousand
 // copies. Without the @page rule, a browser adds its own margins and shrinks the page to fit them.
-fn page_of(grid: Grid, piece: Str) -> Text {
+fn page_of(grid: Grid, piece: Str, marked: [Area]) -> Text {
   PageSize { width, height } = grid.batch.page
+  rectangles = marked.map(mark => {
+    rectangle(mark.across.start, mark.down.start, mark.across.size(), mark.down.size())
+  })
+
   copies = List.filled_by(grid.count, index => {
     place = grid.place(index)
     "<use href=\"#piece\" x=\"{place.across.start}\" y=\"{place.down.start}\"/>"
@@ -116,6 +121,7 @@ fn page_of(grid: Grid, piece: Str) -> Text {
     <style>@page \{ size: {width}mm {height}mm; margin: 0 }</style>
     <defs><g id="piece">
     {piece}
+    {filled_path(raster.black, rectangles.join(""))}
     </g></defs>
     {copies.join("\n")}
     """
@@ -123,10 +129,14 @@ fn page_of(grid: Grid, piece: Str) -> Text {
 }
 
 pub fn picture_page(design: Design, pages: Layout) -> Text {
-  page_of(pages.pictures, ink_paths(design.picture))
+  marked = marks.for_picture(pages.pictures.piece, design.stripes)
+  page_of(pages.pictures, ink_paths(design.picture), marked)
 }
 
-pub fn overlay_page(design: Design, pages: Layout) -> Text { page_of(pages.overlays, bars(design)) }
+pub fn overlay_page(design: Design, pages: Layout) -> Text {
+  marked = marks.for_overlay(pages.overlays.piece, design.stripes)
+  page_of(pages.overlays, bars(design), marked)
+}
 
 // About how many pixels the preview's longer side has.
 const preview_pixels = 1100

@@ -238,11 +238,37 @@ fn coarse_design(triangles: Triangles, line: LineDots, extra_pitch: Extra) -> De
   Design(request, triangles.map(drawing_of))
 }
 
-// Returns a piece's dots with its border around them.
-fn bordered(piece: [Text], step: Int) -> List<Text> {
-  side = ".".repeat(2 * step)
-  blank = List.filled(2 * step, ".".repeat(piece[0].size + 4 * step))
-  blank + piece.map(row => "{side}{row}{side}") + blank
+// Returns how many dots a place is outside a side, where 1 is just outside and 0 is within it.
+fn outside(place: Int, side: Int) -> Int { max(max(-place, place - side + 1), 0) }
+
+// Returns a piece's dots with its border and marks. `pattern` has a # for each column of a strip or
+// bar that belongs in its bands.
+fn bordered(piece: [Text], pattern: Str, line: Int) -> List<Text> {
+  (width, height, step) = (piece[0].size, piece.size, max(line, 3))
+
+  // A strip or bar is left out if it reaches into the first or the last step.
+  var band = copy pattern.bytes
+  for x in 0..width {
+    start = (pattern[..x].find_last('.') else -1) + 1
+    end = x + pattern[x..].find_or_end('.')
+    if start < step or width - end < step { band[x] = '.' }
+  }
+
+  List.filled_by(height + 4 * step, row => {
+    var dots = ""
+    for x in -2 * step..width + 2 * step {
+      y = row - 2 * step
+      (aside, beyond) = (outside(x, width), outside(y, height))
+      dots.push_char(Char(match (aside, beyond) {
+        (0, 0) => piece[y][x]
+        (0, _) if beyond > step => band[x]
+        _ if 1 <= min(aside, beyond) <= line and max(aside, beyond) > step => '#'
+        else => '.'
+      }))
+    }
+
+    dots
+  })
 }
 
 // Checks that a page has `count` of a bordered piece, row by row inside the margin, and no more
@@ -261,7 +287,7 @@ fn check_page(page: [Text], cell: [Text], margin: Int, count: Int) {
   }
 }
 
-test "a page has the very pieces that are printed without one" (
+test "a page has the very pieces that are printed without one, and their marks" (
   triangles: Triangles,
   line: LineDots,
   extra_pitch: Extra,
@@ -275,9 +301,58 @@ test "a page has the very pieces that are printed without one" (
     copies: 1 + extra_copies,
   })
 
-  step = max(line, 3)
-  (pictures, overlays) = (picture_page(made, pages), overlay_page(made, pages))
-  (under, over) = (bordered(printed(picture(made)), step), bordered(printed(overlay(made)), step))
-  check_page(printed_page(pictures), under, margin, pages.pictures.count)
-  check_page(printed_page(overlays), over, margin, pages.overlays.count)
+  (under, over) = (printed(picture(made)), printed(overlay(made)))
+  (strip, frames) = (made.stripes.strip, made.frames.size)
+  first_strips = "{"#".repeat(strip)}{".".repeat(strip * (frames - 1))}".repeat(card.width)
+  for (page, cell, count) in [
+    (picture_page(made, pages), bordered(under, first_strips, line), pages.pictures.count),
+    (overlay_page(made, pages), bordered(over, over[0], line), pages.overlays.count),
+  ] {
+    check_page(printed_page(page), cell, margin, count)
+  }
+}
+
+// Returns the pages for one card, each just large enough for an overlay.
+fn marked_pair(made: Design, step: Int) -> (List<Text>, List<Text>) {
+  (width, height) = (overlay_width(made) + 4 * step, card.height + 4 * step)
+  page = PageSize { width: at_25_dpi(width), height: at_25_dpi(height) }
+  pages = lay_out(made, Batch { page, margin: units.Margin { length: none }, copies: 1 })
+  (printed_page(picture_page(made, pages)), printed_page(overlay_page(made, pages)))
+}
+
+test "a picture and an overlay have cut marks at their corners, and bands above and below" {
+  (under, over) = marked_pair(coarse_design([(0, 0, 0, :red), (0, 0, 0, :red)], 2, 0), 3)
+  expect under[..7].map(row => row[..53]) == [
+    "....##....##..##..##..##..##..##..##..##..##...##....",
+    "....##....##..##..##..##..##..##..##..##..##...##....",
+    "....##....##..##..##..##..##..##..##..##..##...##....",
+    ".....................................................",
+    "###...............................................###",
+    "###...............................................###",
+    ".....................................................",
+  ]
+  expect over[0] == "....##......{"##..".repeat(13)}..##...."
+}
+
+test "an overlay on the first frame turns the bands solid black, and on no other" (
+  triangles: Triangles,
+  line: LineDots,
+  extra_pitch: Extra,
+) {
+  made = coarse_design(triangles, line, extra_pitch)
+  (step, strip, pitch) = (max(line, 3), made.stripes.strip, made.stripes.pitch())
+  (under, over) = marked_pair(made, step)
+  for moved in 0..made.frames.size {
+    shift = -(travel(made).shut + moved * strip)
+    for y in [0, step - 1, under.size - step, under.size - 1] {
+      var is_solid = true
+
+      // The band's two ends have strips or bars left out.
+      for x in 3 * step + strip..card.width + step - pitch + 1 {
+        if under[y][x] == '.' and over[y][x + shift] == '.' { is_solid = false }
+      }
+
+      expect is_solid == (moved == 0)
+    }
+  }
 }

@@ -1,0 +1,42 @@
+// The marks for cutting a piece out and lining it up. They lie in the outer step of its border, and
+// their places are in dots from the piece's top left corner.
+import ./drawing { Area }
+import ./layout { Piece }
+import ./stripes { Span, Stripes }
+
+// Returns the spans just before and just after a side, which are `gap` away from it.
+fn flanks(side: Int, gap: Int, size: Int) -> [Span; 2] {
+  [Span { start: -gap - size, end: -gap }, Span { start: side + gap, end: side + gap + size }]
+}
+
+fn crossed(columns: [Span], rows: [Span]) -> List<Area> {
+  rows.flat_map(down => columns.map(across => Area { across, down }))
+}
+
+// Each mark is just outside an edge's line, so the gap between two is the size of the piece.
+fn cut_marks(piece: Piece) -> List<Area> {
+  Piece { width, height, line, step } = piece
+  upright = crossed(flanks(width, 0, line), flanks(height, step, step))
+  level = crossed(flanks(width, step, step), flanks(height, 0, line))
+  upright + level
+}
+
+// Repeats `first` at every pitch, above and below the piece, and keeps clear of the cut marks.
+fn bands(piece: Piece, first: Span, pitch: Int) -> List<Area> {
+  Piece { width, height, step, .. } = piece
+  columns = List.filled_by(width.ceil_div(pitch), index => {
+    Span { start: first.start + index * pitch, end: first.end + index * pitch }
+  })
+
+  clear = columns.filter(span => span.start >= step and span.end <= width - step)
+  crossed(clear, flanks(height, step, step))
+}
+
+// A picture's bands have the first frame's strips, which just fill the slits in an overlay's.
+pub fn for_picture(piece: Piece, stripes: Stripes) -> List<Area> {
+  cut_marks(piece) + bands(piece, Span { start: 0, end: stripes.strip }, stripes.pitch())
+}
+
+pub fn for_overlay(piece: Piece, stripes: Stripes) -> List<Area> {
+  cut_marks(piece) + bands(piece, stripes.bar(0), stripes.pitch())
+}
