@@ -12,12 +12,22 @@ echo '<svg viewBox="0 0 9 9"><circle cx="6" cy="4" r="2"/></svg>' > right.svg
 grep -qF '2,460 dots at 10000 dpi' said
 grep -qF 'viewBox="0 0 393700 393700"' big/picture.svg
 
+# The most copies, on the largest page. The piece is written once, and not a thousand times.
+"$PROGRAM" left.svg right.svg --card 18x18 --dpi 10000 --line 0.001 --slide 1 --page 1000x1000 --copies 1000 --out many > said
+grep -qF '1 of picture.svg (1000 to a page) and 2 of overlay.svg (992 to a page)' said
+test "$(grep -c '<use' many/picture.svg)" = 1000
+test "$(wc -c < many/picture.svg)" -lt 1000000
+
 # The widest overlay, on a card whose one dot of height isn't a round number of millimeters.
 echo '<svg viewBox="0 0 9 9"/>' > blank.svg
 "$PROGRAM" blank.svg blank.svg --card 1000x0.003 --dpi 9999 --line 0.001 --slide 1000 --pitch 999 --out thin > said
 grep -qF 'width="999.99894mm" height="0.00254mm"' thin/picture.svg
 grep -qF 'viewBox="0 0 393661 1" preserveAspectRatio="none"' thin/picture.svg
 grep -qF 'width="3995.982158mm"' thin/overlay.svg
+code=0
+"$PROGRAM" blank.svg blank.svg --card 1000x0.003 --dpi 9999 --line 499 --slide 1000 --pitch 999 --page A4 --margin 1000 --out thin 2> said || code=$?
+test "$code" = 2
+grep -qF 'more than --page takes' said
 
 # A picture of over 64 MiB still waits for the other sheets, the last of which can't be saved here.
 slants=$(for at in 0 1 2 3 4 5 6 7; do printf 'M0 %dl99 60v2l-99-60z' $((3 * at)); done)
