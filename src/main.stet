@@ -31,7 +31,7 @@ data Options {
   // lay the sheets out on A4, Letter or WxH pages, with marks to cut and line up by
   page: PageSize?,
   margin: Margin?,  // the edge of the page that the printer can't reach (default: 5)
-  copies: Copies?,  // how many cards to make, from 1 to 1000 (default: 1)
+  copies: Copies?,  // how many cards to make, or one if left out
 } where page is not none or (margin is none and copies is none), "--margin and --copies need --page"
 
 Options is cli.Cli {
