@@ -4,6 +4,24 @@ import ./drawing { Area }
 import ./layout { Piece }
 import ./stripes { Span, Stripes }
 
+// Says that a mark is inside its piece's border, and at least a step from the piece.
+spec fn is_in_outer_step(mark: Area, piece: Piece) -> Bool {
+  Area { across, down } = mark
+  Piece { width, height, step, .. } = piece
+  -2 * step <= across.start
+    and across.end <= width + 2 * step
+    and -2 * step <= down.start
+    and down.end <= height + 2 * step
+    and (across.end <= -step
+      or across.start >= width + step
+      or down.end <= -step
+      or down.start >= height + step)
+}
+
+spec fn thickness(mark: Area) -> Int {
+  min(mark.across.end - mark.across.start, mark.down.end - mark.down.start)
+}
+
 // Returns the spans just before and just after a side, which are `gap` away from it.
 fn flanks(side: Int, gap: Int, size: Int) -> [Span; 2] {
   [Span { start: -gap - size, end: -gap }, Span { start: side + gap, end: side + gap + size }]
@@ -34,9 +52,17 @@ fn bands(piece: Piece, first: Span, pitch: Int) -> List<Area> {
 
 // A picture's bands have the first frame's strips, which just fill the slits in an overlay's.
 pub fn for_picture(piece: Piece, stripes: Stripes) -> List<Area> {
+  claim every mark in result {
+    is_in_outer_step(mark, piece) and thickness(mark) >= min(piece.line, stripes.strip)
+  }
+
   cut_marks(piece) + bands(piece, Span { start: 0, end: stripes.strip }, stripes.pitch())
 }
 
 pub fn for_overlay(piece: Piece, stripes: Stripes) -> List<Area> {
+  claim every mark in result {
+    is_in_outer_step(mark, piece) and thickness(mark) >= min(piece.line, stripes.strip)
+  }
+
   cut_marks(piece) + bands(piece, stripes.bar(0), stripes.pitch())
 }
