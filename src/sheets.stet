@@ -100,6 +100,20 @@ pub fn overlay(design: Design) -> Text {
 
 // Finds places for the design's pictures and overlays on their pages.
 pub fn lay_out(design: Design, batch: Batch) -> Layout {
+  // The places are the size of this design's pieces, and their marks suit its printer.
+  claim if succeeds {
+    result.pictures.piece.width == design.card.width
+      and result.overlays.piece.width == overlay_width(design)
+  }
+
+  claim if succeeds {
+    every grid in [result.pictures, result.overlays] {
+      grid.dpi == design.request.dpi
+        and grid.piece.height == design.card.height
+        and grid.piece.line * 25_400 >= design.request.line.microns * design.request.dpi
+    }
+  }
+
   dpi = design.request.dpi
   Layout(batch, dpi, Piece(design.card, design.request.line, dpi), overlay_width(design))
 }
