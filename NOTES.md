@@ -1,15 +1,18 @@
 # Notes
 
 ## Open questions
-- **How large is a frame with `style="width:100%;height:100%"` and no viewBox?** With attributes of
-  100% it would have no size, and be refused. Here its `width` and `height` attributes still stand
-  in for the viewBox, so that it's accepted as it used to be.
+- **May `--overlap` leave a slit that's open, but finer than `--line`?** The ticket refuses only an
+  overlap that closes the slits. Rule 3 forbids such a slit, so here it's refused too. A card whose
+  strips are just a line wide can then have no overlap at all.
+- **Should a detail that only the wider bars hide be reported?** The ticket doesn't say. Here it is,
+  by rule 6, so `--overlap` can add to the report's Details and to the rings in details.svg.
 
 ## Rules that must always hold
 1. Each strip shows exactly one of my frames, and the frames repeat in strict order.
 2. Every strip is the same whole number of printer dots wide, even at the card's edge.
 3. No strip, slit or bar is finer than my printer's finest line.
-4. The overlay shows one frame at a time, all of its strips, and sliding it shows the next.
+4. The overlay shows one frame at a time, with a slit over the middle of each of its strips, and
+   sliding it shows the next.
 5. No frame is dropped if there's room for it. The one most like its neighbors goes first, and the
    rest stay in my order.
 6. A shape never vanishes from a frame without my being told.
@@ -20,6 +23,10 @@
    than my printer's line.
 10. The picture's page and the overlay's lie the same way. Printed from a browser with its default
     settings, an A4 or Letter page is one sheet, within a thousandth of true size.
+11. Through the slits I see just one frame, even when the overlay is off that frame's place by as much
+    as the bars overlap, to the left or the right.
+12. The strips, the picture, the pitch and the overlay's size don't depend on `--overlap`. With 0,
+    every sheet and report is as it is without it.
 
 ## Other rules
 - Frames are dropped when one strip of each, at the printer's finest line, won't fit in the widest
@@ -28,9 +35,9 @@
 - The first and last frames are neighbors, so either of them can be dropped.
 - Two frames differ by their red, green and blue, summed over every dot. If several are equally like
   their neighbors, the last of them is dropped.
-- A detail is lost where it's less than a finest line tall, and where none of its frame's strips holds
-  a finest line's width of what's tall enough. Gaps between shapes count, but bare paper at the card's
-  edge doesn't. Lost dots of one color that touch are one detail.
+- A detail is lost where it's less than a finest line tall, and where no slit shows a finest line's
+  width of what's tall enough, with the overlay at its frame's place. Gaps between shapes count, but
+  bare paper at the card's edge doesn't. Lost dots of one color that touch are one detail.
 - The tip or neck of a shape that otherwise survives is reported only if it's 2 mm tall or more, or
   its too fine parts span 2 mm across. A whole outline is reported however small it is, unless it
   touches a surviving shape of its color, and so is a tip of that.
@@ -39,7 +46,7 @@
   (about eight are tried), and no edge's middle shows in the dots.
 - A slanted line is measured along the printer's rows and columns. So with `--line 0.25`, a straight
   diagonal of 0.2 mm can go unreported.
-- Widths of strip are compared by the number of dots in the details that they'd lose.
+- Widths of strip are compared by the number of dots in the details that they'd lose with no overlap.
 - Lost details are warnings. They aren't thickened or erased, and the run still succeeds.
 - The card's size is rounded down to whole dots. What's left at its right edge after the last whole
   strip stays blank.
@@ -52,7 +59,8 @@
 - A style is read as CSS is. It's refused if it can't be read, or has a property that's neither
   drawn nor known to leave solid fills alone, such as `r`, `translate` or a colored background.
 - The page's own style may set `width` or `height` to `100%`, which then counts in place of that
-  attribute. Any other size in a style is refused.
+  attribute. If there's no viewBox, the attributes still give the drawing's size. Any other size in a
+  style is refused.
 - A transform on the page itself is refused, unless it changes nothing. In a style, a transform may
   only have `matrix` and `scale`, with commas.
 - Lengths go up to 1000 mm, in steps of a thousandth.
@@ -60,6 +68,15 @@
   disk leaves the old set. A kill can leave hidden, unfinished copies, which the next run clears.
   They're put in place one after another, so a kill in that instant can leave old sheets beside new.
 - The exit code is 2 for a bad option or frame, and 3 if the sheets can't be saved.
+
+### With `--overlap`
+- The overlap is rounded up to whole dots. Each bar grows by that much on both sides, but not past the
+  overlay's edge, in overlay.svg, in an overlay's bands and in the preview.
+- The report's Overlay line gives a slit between two bars, and a bar between two slits.
+- An overlap that leaves a slit closed or finer than the printer's line is refused. The refusal gives
+  the most that these strips allow.
+- If the card is a whole number of pitches wide, the overlay ends at its right edge when it's shut.
+  Mounted too far left, it leaves that much of the last strip bare beside it, with or without overlap.
 
 ### With `--page`
 - The page is rounded down to whole dots, and the margin up. A *step* is 3 mm or `--line`, whichever
@@ -75,5 +92,6 @@
 - Marks are black, and lie in the border's outer step. Each corner has two cut marks, a step long and
   `--line` thick in whole dots, one along each edge's line and just outside it.
 - Above and below each piece is a band, a step tall, of the first kept frame's strips or of the
-  overlay's bars. One that comes less than a step from the piece's left or right edge is left out.
+  overlay's bars, with their overlap. One that comes less than a step from the piece's left or right
+  edge is left out.
 - The report gives the page's size as it was asked for, unrounded.
