@@ -6,10 +6,18 @@ import ./raster { Raster }
 import ./reel { Differences, Reel, cut_to, measures }
 import ./slivers
 import ./stripes { FrameCount, Stripes, candidates }
-import ./units { Card, CardSize, Dots, Dpi, Length }
+import ./units { Card, CardSize, Dots, Dpi, Length, Margin }
 
 // `pitch` is the most that a slit and a bar may take up, and `slide` is how far the overlay moves.
-pub data Request { size: CardSize, line: Length, dpi: Dpi, pitch: Length?, slide: Length }
+// Each bar grows by `overlap` on both sides.
+pub data Request {
+  size: CardSize,
+  line: Length,
+  dpi: Dpi,
+  pitch: Length?,
+  slide: Length,
+  overlap: Margin = Margin { length: none },
+}
 
 // Unless a pitch is given, these set it by the number of slits across the card. Curves look smooth
 // with the first number, and below the second the eye sees bars and not a picture.
@@ -40,7 +48,7 @@ fn Request.max_pitch(self, card: Card) -> Size {
 // Says that one strip of each of so many frames fits, at the printer's finest line. This restates
 // the limits for the claims, in 25,400ths of a dot, and shares no code with `max_pitch`.
 spec fn has_room(request: Request, frames: Int) -> Bool {
-  Request { size, line, dpi, pitch, slide } = request
+  Request { size, line, dpi, pitch, slide, overlap: _ } = request
   needed = frames * (line.microns * dpi).ceil_div(25_400) * 25_400
   needed <= slide.microns * dpi
     and needed <= size.width.microns * dpi
@@ -49,6 +57,23 @@ spec fn has_room(request: Request, frames: Int) -> Bool {
     } else {
       40 * needed <= size.width.microns * dpi
     }
+}
+
+// The overlap would leave the slits closed, or finer than the printer's line. The strips that were
+// picked are `strip` dots wide, and allow an overlap of `most` microns.
+pub data TooMuchOverlap { strip: Dots, most: Int }
+
+// Returns the same strips, with the bars overlapping them as far as was asked.
+fn Request.overlapped(self, stripes: Stripes) -> Stripes {
+  require stripes.strip >= @line.dots_to_cover(@dpi)
+
+  overlap = @overlap.dots_to_cover(@dpi)
+  most = (stripes.strip - @line.dots_to_cover(@dpi)) / 2
+  if overlap > most {
+    fail TooMuchOverlap { strip: stripes.strip, most: units.microns_within(most, @dpi) }
+  }
+
+  Stripes { ..stripes, overlap }
 }
 
 // A pattern, and the details that each frame would lose to it.
@@ -180,10 +205,11 @@ pub fn Design.new(request: Request, drawings: [Drawing]) -> Design {
   }
 
   best = best_trial(choices, frames, limits)
+  stripes = request.overlapped(best.stripes)
   lost = List.filled_by(frames.size, place => {
     best.all_lost(place, frames[place], drawings[reel.kept[place]], limits)
   })
 
-  picture = raster.interleave(frames, best.stripes, card)
-  Design { request, card, stripes: best.stripes, reel, frames, lost, picture }
+  picture = raster.interleave(frames, stripes, card)
+  Design { request, card, stripes, reel, frames, lost, picture }
 }

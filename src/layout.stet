@@ -12,8 +12,6 @@ fn Batch.turned(self) -> Batch {
   Batch { ..self, page: PageSize { width: @page.height, height: @page.width } }
 }
 
-fn Batch.margin_dots(self, dpi: Dpi) -> Size { @margin.length?.dots_to_cover(dpi) else 0 }
-
 const shortest_step = Length { microns: 3000 }
 
 // A picture or an overlay. It has a border two steps wide, for marks that are at least `line`
@@ -90,7 +88,7 @@ fn Grid.fill(batch: Batch, dpi: Dpi, piece: Piece) -> Grid? {
     grid.batch == batch and grid.dpi == dpi and grid.piece == piece
   }
 
-  margins = 2 * batch.margin_dots(dpi)
+  margins = 2 * batch.margin.dots_to_cover(dpi)
   columns = try Dots.of((batch.page.width.dots_within(dpi) - margins) / piece.bordered_width())
   rows = try Dots.of((batch.page.height.dots_within(dpi) - margins) / piece.bordered_height())
   Grid { batch, dpi, piece, count: min(batch.copies, columns * rows), columns }
@@ -111,7 +109,7 @@ pub fn Grid.place(self, index: Size) -> Area {
   claim is_printable(result.across, 2 * @piece.step, @batch.page.width, @batch.margin, @dpi)
   claim is_printable(result.down, 2 * @piece.step, @batch.page.height, @batch.margin, @dpi)
 
-  inset = @batch.margin_dots(@dpi) + 2 * @piece.step
+  inset = @batch.margin.dots_to_cover(@dpi) + 2 * @piece.step
   left = inset + index % @columns * @piece.bordered_width()
   top = inset + index / @columns * @piece.bordered_height()
   Area {
@@ -201,7 +199,7 @@ pub fn Layout.new(batch: Batch, dpi: Dpi, picture: Piece, overlay_width: SheetDo
     return second
   }
 
-  margins = 2 * batch.margin_dots(dpi)
+  margins = 2 * batch.margin.dots_to_cover(dpi)
   given else turned else fail NoRoom {
     width: units.microns_to_hold(overlay.bordered_width() + margins, dpi),
     height: units.microns_to_hold(overlay.bordered_height() + margins, dpi),

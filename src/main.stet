@@ -4,7 +4,7 @@ import file_changes
 import io
 import scan
 import system
-import ./design { Design, Request, Unworkable }
+import ./design { Design, Request, TooMuchOverlap, Unworkable }
 import ./drawing { Drawing }
 import ./layout { Batch, Copies, NoRoom }
 import ./report
@@ -28,6 +28,8 @@ data Options {
   // (default: card width / 80, or up to width / 40 if that saves frames)
   pitch: Length?,
   slide: Length = Length { microns: 10_000 },  // how far the overlay moves as the card opens
+  // how far each bar reaches into the slits beside it, so that the next frame doesn't ghost
+  overlap: Margin = Margin { length: none },
   // lay the sheets out on A4, Letter or WxH pages, with marks to cut and line up by
   page: PageSize?,
   margin: Margin?,  // the edge of the page that the printer can't reach (default: 5)
@@ -41,6 +43,7 @@ Options is cli.Cli {
   out as "-o --out FOLDER"
   pitch as "--pitch MM"
   slide as "--slide MM"
+  overlap as "--overlap MM"
   page as "--page SIZE"
   margin as "--margin MM"
 }
@@ -119,6 +122,7 @@ fn run(options: Options) {
     dpi: options.dpi,
     pitch: options.pitch,
     slide: options.slide,
+    overlap: options.overlap,
   }
 
   card = request.card()
@@ -152,6 +156,7 @@ fn main() -> u8 {
   run(options) catch e {
     return match e {
       Unworkable(reason) => report_error(2, reason.message)
+      TooMuchOverlap(found) => report_error(2, report.too_much_overlap(found))
       NoRoom(needed) => report_error(2, report.no_room(needed))
       Failure(:bad_input(message)) => report_error(2, message)
       Failure(:write_failed(message)) => report_error(3, message)

@@ -50,7 +50,7 @@ fn bands(piece: Piece, first: Span, pitch: Int) -> List<Area> {
   crossed(clear, flanks(height, step, step))
 }
 
-// A picture's bands have the first frame's strips, which just fill the slits in an overlay's.
+// A picture's bands have the first frame's strips, which fill the slits in an overlay's.
 pub fn for_picture(piece: Piece, stripes: Stripes) -> List<Area> {
   claim every mark in result {
     is_in_outer_step(mark, piece) and thickness(mark) >= min(piece.line, stripes.strip)

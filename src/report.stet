@@ -1,6 +1,6 @@
 // Tells the card maker what was decided for her.
 import printf
-import ./design { Design }
+import ./design { Design, TooMuchOverlap }
 import ./details { Detail }
 import ./layout { Grid, Layout, NoRoom }
 import ./units { Microns }
@@ -49,11 +49,12 @@ pub fn summary(design: Design, pages: Layout?, names: [Text]) -> Text {
   safe_names = names.map(name => printf.replace_control_chars(name))
   stripes = design.stripes
   strip = millimeters(design, stripes.strip)
+  slit = millimeters(design, stripes.slit())
   bar = millimeters(design, stripes.bar(0).size())
   pitch = millimeters(design, stripes.pitch())
   var lines: List<Text> = [
     "Strips:  {strip} mm ({stripes.strip.with_noun("dot", "dots")} at {design.request.dpi} dpi)",
-    "Overlay: {strip} mm slits and {bar} mm bars, which play every frame in {pitch} mm",
+    "Overlay: {slit} mm slits and {bar} mm bars, which play every frame in {pitch} mm",
     "Frames:  {design.reel.kept.map(frame => safe_names[frame]).join(", ")}",
   ]
 
@@ -73,4 +74,12 @@ pub fn no_room(needed: NoRoom) -> Text {
   problem = "an overlay and its marks don't fit on --page either way round. They need {size} mm"
   if Microns.of(max(needed.width, needed.height)) is not none { return problem }
   "{problem}, which is more than --page takes, so try a smaller --card, --slide or --margin"
+}
+
+// Says how much overlap would do, written as `--overlap` takes it.
+pub fn too_much_overlap(found: TooMuchOverlap) -> Text {
+  problem = "--overlap would leave the slits closed, or finer than --line"
+  (strip, most) = (found.strip.with_noun("dot", "dots"), units.microns_text(found.most))
+  advice = "For wider strips, try a larger --pitch or fewer frames"
+  "{problem}. Strips of {strip} allow at most {most} mm. {advice}"
 }

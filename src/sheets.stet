@@ -5,6 +5,7 @@ import ./drawing { Area }
 import ./layout { Batch, Grid, Layout, Piece }
 import ./marks
 import ./raster { Color, Raster }
+import ./stripes { Span }
 import ./units { Dpi, PageSize }
 
 // What the card lies on, in the files that are meant for a screen.
@@ -85,12 +86,16 @@ fn travel(design: Design) -> Travel {
   Travel { shut, open: shut + steps * design.stripes.strip }
 }
 
-fn bars(design: Design) -> Text {
-  rectangles = List.filled_by(bar_count(design), index => {
+// Returns the overlay's bars, from left to right. The last one's overlap is cut off at the edge.
+fn bar_spans(design: Design) -> List<Span> {
+  List.filled_by(bar_count(design), index => {
     bar = design.stripes.bar(index)
-    rectangle(bar.start, 0, bar.size(), design.card.height)
+    Span { ..bar, end: min(bar.end, overlay_width(design)) }
   })
+}
 
+fn bars(design: Design) -> Text {
+  rectangles = bar_spans(design).map(bar => rectangle(bar.start, 0, bar.size(), design.card.height))
   filled_path(raster.black, rectangles.join(""))
 }
 

@@ -15,8 +15,9 @@ pub fn Span.joined(self, other: Span) -> Span {
   Span { start: min(@start, other.start), end: max(@end, other.end) }
 }
 
-// Strips that are `strip` dots wide, dealt to `frames` frames in turn.
-pub data Stripes { strip: Dots, frames: FrameCount }
+// Strips that are `strip` dots wide, dealt to `frames` frames in turn. The bars on either side of a
+// slit each cover `overlap` dots of the strip that it shows.
+pub data Stripes { strip: Dots, frames: FrameCount, overlap: Size = 0 } where 2 * overlap < strip
 
 // The distance after which the pattern repeats.
 pub fn Stripes.pitch(self) -> Int { @strip * @frames }
@@ -28,13 +29,16 @@ pub fn Stripes.frame_at(self, column: Size) -> Size {
   column / @strip % @frames
 }
 
+// The width of a slit between two bars.
+pub fn Stripes.slit(self) -> Int { @strip - 2 * @overlap }
+
 // Returns one of the overlay's bars. Each has a slit to its left.
 pub fn Stripes.bar(self, index: Size) -> Span {
-  // Neither the slit nor the bar is finer than a strip.
-  claim result.start - index * @pitch() == @strip
-  claim result.end == (index + 1) * @pitch() and result.end - result.start >= @strip
+  // It covers the other frames' strips, and the overlap on both sides. It's no finer than a strip.
+  claim result.start - index * @pitch() == @strip - @overlap
+  claim result.end == (index + 1) * @pitch() + @overlap and result.end - result.start >= @strip
 
-  Span { start: index * @pitch() + @strip, end: (index + 1) * @pitch() }
+  Span { start: index * @pitch() + @strip - @overlap, end: (index + 1) * @pitch() + @overlap }
 }
 
 // How many of a span's columns are in a frame's strip, in one round of the pattern.
@@ -66,12 +70,19 @@ pub proof fn strips_repeat_in_order(stripes: Stripes, round: Size, frame: Size, 
   claim stripes.frame_at(column) == frame
 }
 
-// With the overlay moved right by `steps` strips, a column is clear of the bar in its round of the
-// pattern exactly if it belongs to the frame that's `steps` further on.
+// Says that a column of the overlay is in the slit to the left of one of its bars.
+spec fn is_in_slit(stripes: Stripes, index: Size, column: Int) -> Bool {
+  stripes.bar(index).end - stripes.pitch() <= column < stripes.bar(index).start
+}
+
+// With the overlay moved right by `steps` strips, a column is in the slit of its round of the
+// pattern exactly if it belongs to the frame that's `steps` further on, and is at least the overlap
+// from both edges of its strip.
 pub proof fn overlay_shows_one_frame(stripes: Stripes, steps: Size, round: Size, column: Size) {
   require 0 <= column - steps * stripes.strip - round * stripes.pitch() < stripes.pitch()
-  claim (column - steps * stripes.strip < stripes.bar(round).start)
-    == (stripes.frame_at(column) == steps % stripes.frames)
+  claim is_in_slit(stripes, round, column - steps * stripes.strip)
+    == (stripes.frame_at(column) == steps % stripes.frames
+      and stripes.overlap <= column % stripes.strip < stripes.strip - stripes.overlap)
 }
 
 // Returns the patterns that are worth trying, from the widest strips to the finest. They all have

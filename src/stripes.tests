@@ -6,6 +6,13 @@ test "strips go to the frames in turn" {
   expect stripes.bar(1) == Span { start: 8, end: 12 }
 }
 
+test "a bar grows by the overlap on both sides" {
+  stripes = Stripes { strip: 5, frames: 3, overlap: 2 }
+  expect [stripes.bar(0), stripes.bar(1)]
+    == [Span { start: 3, end: 17 }, Span { start: 18, end: 32 }]
+  expect stripes.slit() == 1 and stripes.pitch() == 15
+}
+
 test "the candidates run from the widest strips that fit to the printer's line" {
   expect candidates(4, six_dots, 600, 35, 35).map(found => found.strip) == [8, 7, 6]
   expect candidates(4, six_dots, 600, 24, 24) == [Stripes { strip: 6, frames: 4 }]

@@ -17,7 +17,8 @@ pub data Length { microns: Microns }
 pub data CardSize { width: Length, height: Length }
 pub data PageSize { width: Length, height: Length }
 
-// The edge of a page that the printer can't reach. There's no length if it reaches all of it.
+// An edge that's given up: of a page, where the printer can't reach, or of a strip, where a bar
+// overlaps it. There's no length if it's 0.
 pub data Margin { length: Length? }
 
 type Millimeters = Decimal(3)
@@ -91,6 +92,8 @@ pub fn Length.dots_to_cover(self, dpi: Dpi) -> Dots {
   (@microns * dpi).ceil_div(microns_per_inch)
 }
 
+pub fn Margin.dots_to_cover(self, dpi: Dpi) -> Size { @length?.dots_to_cover(dpi) else 0 }
+
 // Returns the most whole dots that fit in this length.
 pub fn Length.dots_within(self, dpi: Dpi) -> Size {
   claim result * 25_400 <= @microns * dpi < (result + 1) * 25_400
@@ -100,6 +103,9 @@ pub fn Length.dots_within(self, dpi: Dpi) -> Size {
 
 // Returns the fewest microns that hold so many dots.
 pub fn microns_to_hold(dots: Int, dpi: Dpi) -> Int { (dots * microns_per_inch).ceil_div(dpi) }
+
+// Returns the most microns that fit in so many dots.
+pub fn microns_within(dots: Size, dpi: Dpi) -> Int { dots * microns_per_inch / dpi }
 
 // A sheet's width or height. An overlay is wider than its card, by the slide and up to two pitches.
 pub type SheetDots = Int where 0 <= it <= 1_600_000
