@@ -88,11 +88,10 @@ fn Trial.new(stripes: Stripes, rows: [Rows]) -> Trial {
 
 // Wider strips are easier to line up by hand, so this takes the first, and widest, of the choices
 // that lose the least.
-fn best_trial(choices: [Stripes], frames: [Raster], limits: Limits) -> Trial {
+fn best_trial(choices: [Stripes], rows: [Rows]) -> Trial {
   require not choices.is_empty()
   claim choices.has(result.stripes)
 
-  rows = frames.map(frame => Rows(frame, limits))
   var best = Trial(choices[0], rows)
   for stripes in choices[1..] {
     if best.dots_lost == 0 { break }
@@ -204,10 +203,13 @@ pub fn Design.new(request: Request, drawings: [Drawing]) -> Design {
     noticeable: noticeable.dots_to_cover(request.dpi),
   }
 
-  best = best_trial(choices, frames, limits)
+  // The strips are picked as if there were no overlap, but wider bars can hide more details.
+  rows = frames.map(frame => Rows(frame, limits))
+  best = best_trial(choices, rows)
   stripes = request.overlapped(best.stripes)
+  printed = if stripes == best.stripes { best } else { Trial(stripes, rows) }
   lost = List.filled_by(frames.size, place => {
-    best.all_lost(place, frames[place], drawings[reel.kept[place]], limits)
+    printed.all_lost(place, frames[place], drawings[reel.kept[place]], limits)
   })
 
   picture = raster.interleave(frames, stripes, card)

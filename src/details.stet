@@ -71,8 +71,8 @@ fn for_each_contact(first: Line, second: Line, visit: fn(Int, Int)) {
   }
 }
 
-// Returns a run of row `y` as a patch of its own, unless one of the frame's strips has a printable
-// piece of it.
+// Returns a run of row `y` as a patch of its own, unless a slit over one of the frame's strips
+// shows a printable piece of it.
 fn Rows.patch_of(self, y: Size, run: Run, place: Size, stripes: Stripes) -> Patch? {
   if @lines[y].is_margin(run) { return none }
   across = Span { start: run.start, end: run.end }

@@ -370,6 +370,19 @@ test "the bars grow on both sides, but not past the overlay's edge" with scenari
   })
 }
 
+test "a shape that only the overlap hides is reported" with scenarios {
+  // The first frame has columns 0 to 5, and the post is in column 1.
+  card = "post b --card 1.3x1 --dpi 254 --line 0.1 --pitch 1.2 -o out"
+  with_tool(() => {
+    write_file("post", drawing_of("<rect x='1' width='1' height='10'/>"))
+    expect run_command("{card} --overlap 0.1").stdout.contains("Details: none found")
+    said = run_command("{card} --overlap 0.2").stdout
+    expect said.contains("6 dots")
+    expect said.ends_with("  post: 0.1 x 1 mm at 0.1 across, 0 down hides behind a bar\n")
+    expect saved("details.svg").contains("Frame 1: 1 lost")
+  })
+}
+
 test "an overlap of 0 changes nothing" with scenarios {
   card = "{blocks_small}{each("", " --page A4")}"
   with_blocks(() => {
@@ -480,16 +493,17 @@ fn check_listed(said: Str, name: Str, rings: [Bounds]) {
 }
 
 // Runs the command on the frames' files, and compares all that it says and saves with the model.
-fn check_card(film: [(Ink, Blocks)], line: Few, pitch: Int) {
+fn check_card(film: [(Ink, Blocks)], line: Few, pitch: Int, overlap: Size = 0) {
   names = List.filled_by(film.size, frame => "f{frame}")
   grids = film.map(((background, blocks)) => grid_of(background, blocks))
   for at, (background, blocks) in film { write_file(names[at], file_of(background, blocks)) }
   lengths =
     "--card {at_50_dpi(20)}x{at_50_dpi(9)} --line {at_50_dpi(line)} --pitch {at_50_dpi(pitch)}"
-  outcome = run_command("{names.join(" ")} {lengths} --dpi 50 -o out")
+  command = "{names.join(" ")} {lengths} --dpi 50 -o out"
+  outcome = run_command(command)
   expect outcome.exit_code == 0
 
-  said = outcome.stdout
+  var said = outcome.stdout
   (kept, dropped) = model.cut(grids, pitch / line)
   expect said.contains("Frames:  {kept.map(frame => names[frame]).join(", ")}\n")
   expect said.contains("Dropped: {dropped.map(frame => names[frame]).join(", then ")} (")
@@ -510,6 +524,14 @@ fn check_card(film: [(Ink, Blocks)], line: Few, pitch: Int) {
       .sum()
   })
 
+  // The rest is checked on a card with the overlap, unless that has to be refused.
+  if overlap > 0 {
+    overlapped = run_command("{command} --overlap {at_50_dpi(overlap)}")
+    expect overlapped.exit_code == if strip - 2 * overlap < line { 2 } else { 0 }
+    if overlapped.exit_code == 2 { return }
+    said = overlapped.stdout
+  }
+
   picture = to_rows(frame.parse(saved("picture.svg"), drawn_card).render(drawn_card))
   for y, row in picture {
     for x, mark in row.bytes {
@@ -523,7 +545,7 @@ fn check_card(film: [(Ink, Blocks)], line: Few, pitch: Int) {
   expect panels.size == kept.size
   for place, rings in panels {
     (grid, setup) =
-      (grids[kept[place]], Setup { strip, frames: kept.size, place, line, noticeable: 4 })
+      (grids[kept[place]], Setup { strip, frames: kept.size, place, line, noticeable: 4, overlap })
     expect model.vanished(grid, setup).all(shape => rings.has(shape))
     parts = model.hairlines(grid, setup) + model.narrow_or_flat(grid, setup)
     expect parts.all(part => rings.any(ring => ring.has(part)))
@@ -544,10 +566,10 @@ test "from files to report, a card is what the model says" (film: Film, line: Fe
 }
 
 // Drawn lists lean toward few blocks and small numbers, so these fill every frame evenly.
-test "so is a crowded card" (seed: u32, line: Few, spare: Spare) with scenarios {
+fn crowded_film(seed: u32, frames: Size) -> List<(Ink, Blocks)> {
   var rng = random.new(seed)
-  film: List<(Ink, Blocks)> = List.filled_by(
-    each(2, 5),  // Two leave room for several widths of strip, and five need drops.
+  List.filled_by(
+    frames,
     _ => (
       Ink.all[rng.below(3)],
       List.filled_by(7, _ => Block {
@@ -560,6 +582,15 @@ test "so is a crowded card" (seed: u32, line: Few, spare: Spare) with scenarios 
       }),
     ),
   )
+}
 
+test "so is a crowded card" (seed: u32, line: Few, spare: Spare) with scenarios {
+  // Two frames leave room for several widths of strip, and five need drops.
+  film = crowded_film(seed, each(2, 5))
   scenarios.run(main, autostart: false, () => check_card(film, line, 2 * line + spare))
+}
+
+test "so is a card whose bars overlap" (seed: u32, line: Few, spare: Spare) with scenarios {
+  (film, overlap) = (crowded_film(seed, 2), each(1, 2))
+  scenarios.run(main, autostart: false, () => check_card(film, line, 11 + spare, overlap))
 }

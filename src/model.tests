@@ -12,7 +12,7 @@ pub fn Bounds.has(self, other: Bounds) -> Bool {
 }
 
 // All in dots. `place` is the frame's position among the `frames` that were kept.
-pub data Setup { strip: Int, frames: Int, place: Int, line: Int, noticeable: Int }
+pub data Setup { strip: Int, frames: Int, place: Int, line: Int, noticeable: Int, overlap: Int = 0 }
 
 pub type Dot = (Int, Int)
 
@@ -100,12 +100,14 @@ fn is_margin(grid: Grid, dots: [Dot], step: Dot) -> Bool {
   })
 }
 
-// Returns whether one of the frame's strips has a line's width of these dots, all of one row.
+// Returns whether one of the frame's strips has a line's width of these dots, all of one row, where
+// no bar overlaps it.
 fn is_held(grid: Grid, dots: [Dot], setup: Setup) -> Bool {
   strips = List.filled_by(grid[0].size / setup.strip, strip => strip)
+  clear = dots.filter(dot => setup.overlap <= dot.0 % setup.strip < setup.strip - setup.overlap)
   strips.any(strip => {
     strip % setup.frames == setup.place
-      and dots.count(dot => dot.0 / setup.strip == strip) >= setup.line
+      and clear.count(dot => dot.0 / setup.strip == strip) >= setup.line
   })
 }
 

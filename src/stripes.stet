@@ -41,26 +41,26 @@ pub fn Stripes.bar(self, index: Size) -> Span {
   Span { start: index * @pitch() + @strip - @overlap, end: (index + 1) * @pitch() + @overlap }
 }
 
-// How many of a span's columns are in a frame's strip, in one round of the pattern.
+// How many of a span's columns show in the slit over a frame's strip, in one round of the pattern.
 spec fn held(stripes: Stripes, frame: Int, round: Int, span: Span) -> Int {
   start = (round * stripes.frames + frame) * stripes.strip
-  min(span.end, start + stripes.strip) - max(span.start, start)
+  min(span.end, start + stripes.strip - stripes.overlap) - max(span.start, start + stripes.overlap)
 }
 
-// Returns whether one of a frame's strips has at least `least` of a span's columns.
+// Returns whether a slit over one of a frame's strips shows at least `least` of a span's columns.
 pub fn Stripes.catches(self, frame: Size, span: Span, least: Dots) -> Bool {
-  require frame < @frames and least <= @strip
+  require frame < @frames and least <= @slit()
   claim result == any some_round: Int { held(self, frame, some_round, span) >= least }
 
   // Anything as wide as a bar, with `least` to spare on each side, is caught wherever it is.
-  claim if span.end - span.start >= (@frames - 1) * @strip + 2 * least { result }
+  claim if span.end - span.start >= (@frames - 1) * @strip + 2 * @overlap + 2 * least { result }
   claim if span.end - span.start < least { not result }
 
-  // Only the first strip that reaches far enough into the span needs trying.
-  round = (span.start + least - (frame + 1) * @strip).ceil_div(@pitch())
-  prove (held(self, frame, round, span) >= least)
-    == (max(span.start, round * @pitch() + frame * @strip) + least <= span.end)
-  max(span.start, round * @pitch() + frame * @strip) + least <= span.end
+  // Only the first slit that reaches far enough into the span needs trying.
+  round = (span.start + least + @overlap - (frame + 1) * @strip).ceil_div(@pitch())
+  start = max(span.start, round * @pitch() + frame * @strip + @overlap)
+  prove (held(self, frame, round, span) >= least) == (start + least <= span.end)
+  start + least <= span.end
 }
 
 // Every dot of a strip belongs to the same frame, and the strips go to the frames in turn.

@@ -31,12 +31,17 @@ test "the preferred pitch gives way before a frame does" {
 }
 
 test "a span is caught if counting its columns says so" {
-  stripes = Stripes { strip: each(1..=4), frames: each(2..=3) }
-  (frame, least) = (each(0..stripes.frames), each(1..=stripes.strip))
+  strip = each(1..=5)
+  overlap = each(0..=(strip - 1) / 2)
+  stripes = Stripes { strip, frames: each(2..=3), overlap }
+  (frame, least) = (each(0..stripes.frames), each(1..=strip - 2 * overlap))
   for start in 0..15 {
     for size in 0..20 {
-      owners = List.filled_by(size, at => stripes.frame_at(start + at))
-      is_caught = owners.split_where(owner => owner != frame).any(piece => piece.size >= least)
+      shown = List.filled_by(size, at => {
+        stripes.frame_at(start + at) == frame and overlap <= (start + at) % strip < strip - overlap
+      })
+
+      is_caught = shown.split_where(is_shown => not is_shown).any(piece => piece.size >= least)
       expect stripes.catches(frame, Span { start, end: start + size }, least) == is_caught
     }
   }
