@@ -356,3 +356,89 @@ test "an overlay on the first frame turns the bands solid black, and on no other
     }
   }
 }
+
+type Overlap = Int where 1 <= it <= 2
+type Frames = Int where 2 <= it <= 3
+
+const inks: List<Ink> = [:black, :white, :red]
+
+// Returns a card whose slits are `slit` dots wide. Each frame is all one ink, so no detail is lost,
+// and the strips are as wide as the pitch allows.
+fn overlapping_design(
+  frames: Frames,
+  slit: LineDots,
+  overlap: Overlap,
+  extra_slide: Extra,
+) -> Design {
+  pitch = frames * (slit + 2 * overlap)
+  request = Request {
+    size: CardSize { width: at_25_dpi(card.width), height: at_25_dpi(card.height) },
+    line: at_25_dpi(slit),
+    dpi: 25,
+    pitch: at_25_dpi(pitch),
+    slide: at_25_dpi(pitch + extra_slide),
+    overlap: units.Margin { length: at_25_dpi(overlap) },
+  }
+
+  whole = [vec2(0.0, 0.0), vec2(41.0, 0.0), vec2(41.0, 6.0), vec2(0.0, 6.0)]
+  Design(request, inks.first_items(frames).map(ink => Drawing {
+    page: Page(vec2(0.0, 0.0), vec2(41.0, 6.0), card),
+    shapes: [Shape { outlines: [copy whole[..]], color: ink.color, rule: :nonzero }],
+  }))
+}
+
+test "the slits show just one frame while the overlay is off by up to the overlap, and no further" (
+  frames: Frames,
+  slit: LineDots,
+  overlap: Overlap,
+  extra_slide: Extra,
+) {
+  made = overlapping_design(frames, slit, overlap, extra_slide)
+  (under, over) = (printed(picture(made)), printed(overlay(made)))
+  strip = slit + 2 * overlap
+  expect over.all(row => row == over[0])
+  bar = "#".repeat(frames * strip - slit)
+  expect over[0]
+    == "{".".repeat(overlap)}{"{".".repeat(slit)}{bar}".repeat(bar_count(made))}".first_bytes(
+      overlay_width(made)
+    )
+
+  Travel { shut, open } = travel(made)
+  for step in 0..=(open - shut) / strip {
+    for off in -overlap - 1..=overlap + 1 {
+      left = shut + step * strip + off
+      seen = List
+        .filled_by(card.width / strip * strip, x => x)
+        .filter(x => over[0].get(x - left) == '.')
+        .map(x => under[0][x])
+      expect not seen.is_empty()
+      if off.abs() <= overlap {
+        expect seen.all(mark => mark == inks[step % frames].mark)
+      } else {
+        expect seen.any(mark => mark != inks[step % frames].mark)
+      }
+    }
+  }
+}
+
+test "the preview slides the wider bars" (frames: Frames, slit: LineDots, overlap: Overlap) {
+  made = overlapping_design(frames, slit, overlap, 0)
+  (shown, over, strip) = (preview(made), printed(overlay(made))[0], made.stripes.strip)
+  for step in 0..=frames {
+    left = travel(made).shut + step * strip
+    for x, mark in stopped_at(shown, left)[0].bytes {
+      ink = if x < card.width / strip * strip { inks[x / strip % frames].mark } else { '.' }
+      expect mark == if over[x - left] == '#' { 'r' } else { ink }
+    }
+  }
+}
+
+test "an overlay's page has the wider bars, in the piece and in its bands" (
+  frames: Frames,
+  slit: LineDots,
+  overlap: Overlap,
+) {
+  made = overlapping_design(frames, slit, overlap, 0)
+  over = printed(overlay(made))
+  expect marked_pair(made, max(slit, 3)).1 == bordered(over, over[0], slit)
+}
