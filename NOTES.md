@@ -72,6 +72,7 @@
 ### With `--overlap`
 - The overlap is rounded up to whole dots. Each bar grows by that much on both sides, but not past the
   overlay's edge, in overlay.svg, in an overlay's bands and in the preview.
+- In the preview, a bar's edge that falls within a pixel is blended, so that the card dims evenly.
 - The report's Overlay line gives a slit between two bars, and a bar between two slits.
 - An overlap that leaves a slit closed or finer than the printer's line is refused. The refusal gives
   the most that these strips allow.

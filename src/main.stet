@@ -28,7 +28,7 @@ data Options {
   // (default: card width / 80, or up to width / 40 if that saves frames)
   pitch: Length?,
   slide: Length = Length { microns: 10_000 },  // how far the overlay moves as the card opens
-  // how far each bar reaches into the slits beside it, so that the next frame doesn't ghost
+  // how far each bar grows on both sides, to stop ghosting
   overlap: Margin = Margin { length: none },
   // lay the sheets out on A4, Letter or WxH pages, with marks to cut and line up by
   page: PageSize?,

@@ -173,10 +173,13 @@ pub fn preview(design: Design) -> Text {
   width = overlay_width(design) + steps * strip + 2 * margin
   height = card.height.round_up(strip) + 2 * margin
   zoom = max(preview_pixels * strip / max(width, height), 1)
+
+  // An overlap is often part of a pixel. Snapped to whole ones, the slits would flicker or close.
+  edges = if design.stripes.overlap == 0 { "crispEdges" } else { "geometricPrecision" }
   """
     <svg xmlns="http://www.w3.org/2000/svg"
       width="{width / strip * zoom}" height="{height / strip * zoom}"
-      viewBox="{shut - margin} {-margin} {width} {height}" shape-rendering="crispEdges">
+      viewBox="{shut - margin} {-margin} {width} {height}" shape-rendering="{edges}">
     {filled_path(backdrop, rectangle(shut - margin, -margin, width, height))}
     {filled_path(raster.paper, rectangle(0, 0, card.width, card.height))}
     {ink_paths(design.picture)}

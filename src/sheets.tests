@@ -442,3 +442,10 @@ test "an overlay's page has the wider bars, in the piece and in its bands" (
   over = printed(overlay(made))
   expect marked_pair(made, max(slit, 3)).1 == bordered(over, over[0], slit)
 }
+
+test "the preview snaps its edges to pixels only if the bars don't overlap" {
+  plain = coarse_design([(0, 0, 0, :red), (0, 0, 0, :red)], 2, 0)
+  expect [plain, overlapping_design(2, 2, 1, 0)].map(
+    made => attribute(tags.parse(preview(made))[0], "shape-rendering")
+  ) == ["crispEdges", "geometricPrecision"]
+}
