@@ -63,9 +63,26 @@ spec fn has_room(request: Request, frames: Int) -> Bool {
 // picked are `strip` dots wide, and allow an overlap of `most` microns.
 pub data TooMuchOverlap { strip: Dots, most: Int }
 
+// Says that a strip's slit is at least the printer's line, with an overlap of so many microns.
+spec fn leaves_a_line(request: Request, strip: Int, overlap: Int) -> Bool {
+  (strip - 2 * (overlap * request.dpi).ceil_div(25_400)) * 25_400
+    >= request.line.microns * request.dpi
+}
+
 // Returns the same strips, with the bars overlapping them as far as was asked.
 fn Request.overlapped(self, stripes: Stripes) -> Stripes {
   require stripes.strip >= @line.dots_to_cover(@dpi)
+  claim succeeds == leaves_a_line(self, stripes.strip, @overlap.length?.microns else 0)
+  claim if succeeds {
+    result.strip == stripes.strip and result.frames == stripes.frames
+  }
+
+  // A refusal gives the very most that would do.
+  claim if fails TooMuchOverlap(found) {
+    found.strip == stripes.strip
+      and leaves_a_line(self, stripes.strip, found.most)
+      and not leaves_a_line(self, stripes.strip, found.most + 1)
+  }
 
   overlap = @overlap.dots_to_cover(@dpi)
   most = (stripes.strip - @line.dots_to_cover(@dpi)) / 2
@@ -133,6 +150,12 @@ pub type Design {
   // No strip is finer than the printer's line. An inch is 25,400 microns.
   claim @stripes.strip * 25_400 >= @request.line.microns * @request.dpi
 
+  // The overlap is rounded up to whole dots, and leaves no slit finer than the printer's line.
+  claim 0
+    <= @stripes.overlap * 25_400 - (@request.overlap.length?.microns else 0) * @request.dpi
+    < 25_400
+  claim (@stripes.strip - 2 * @stripes.overlap) * 25_400 >= @request.line.microns * @request.dpi
+
   // The card is the size that was asked for, rounded down to whole dots.
   claim 0 <= @request.size.width.microns * @request.dpi - @card.width * 25_400 < 25_400
   claim 0 <= @request.size.height.microns * @request.dpi - @card.height * 25_400 < 25_400
@@ -159,8 +182,14 @@ pub fn Design.new(request: Request, drawings: [Drawing]) -> Design {
   require FrameCount.of(drawings.size) is not none
   claim if succeeds { result.request == request }
 
-  // A card is refused only if it's less than a dot tall, or has no room for two frames.
-  claim succeeds == (request.size.height.microns * request.dpi >= 25_400 and has_room(request, 2))
+  // A card is refused only if it's less than a dot tall or has no room for two frames, or else if
+  // its strips are fine and it's the overlap that leaves too little of them.
+  claim (succeeds or fails TooMuchOverlap)
+    == (request.size.height.microns * request.dpi >= 25_400 and has_room(request, 2))
+  claim if fails TooMuchOverlap(found) {
+    leaves_a_line(request, found.strip, 0)
+      and not leaves_a_line(request, found.strip, request.overlap.length?.microns else 0)
+  }
 
   // The picture spans the card, short of less than a strip.
   claim if succeeds {

@@ -88,10 +88,51 @@ fn travel(design: Design) -> Travel {
 
 // Returns the overlay's bars, from left to right. The last one's overlap is cut off at the edge.
 fn bar_spans(design: Design) -> List<Span> {
+  // Every bar is on the overlay, and no bar, or slit before it, is finer than the printer's line.
+  spec line = design.request.line.microns * design.request.dpi
+  claim every bar in result {
+    bar.start * 25_400 >= line
+      and (bar.end - bar.start) * 25_400 >= line
+      and bar.end <= overlay_width(design)
+  }
+
+  claim every index in 1..result.size {
+    (result[index].start - result[index - 1].end) * 25_400 >= line
+  }
+
   List.filled_by(bar_count(design), index => {
     bar = design.stripes.bar(index)
     Span { ..bar, end: min(bar.end, overlay_width(design)) }
   })
+}
+
+// Nothing ghosts. At any step of the slide, with the overlay off its place by up to the overlap
+// either way, a column of the card that's under it and behind none of its bars is of that step's
+// frame.
+pub proof fn slits_show_one_frame(design: Design, steps: Size, off: Int, column: Size) {
+  spec place = travel(design).shut + steps * design.stripes.strip
+
+  require place <= travel(design).open and off.abs() <= design.stripes.overlap
+  require 0 <= column - place - off < overlay_width(design)
+  require every bar in bar_spans(design) { not (bar.start <= column - place - off < bar.end) }
+
+  claim design.stripes.frame_at(column) == steps % design.stripes.frames
+
+  // The column is between two bars, or before the first, and so within one strip.
+  spec pattern = design.stripes
+  spec at = column - place - off
+  spec index = at / pattern.pitch()
+  prove 0 <= index < bar_count(design)
+  prove at < bar_spans(design)[index].start
+  prove if index > 0 { at >= bar_spans(design)[index - 1].end }
+  prove place <= 0
+  prove 0 <= column - place - index * pattern.pitch() < pattern.strip
+
+  spec round = index - spare_bars(design) + steps / pattern.frames
+  prove place + index * pattern.pitch()
+    == (round * pattern.frames + steps % pattern.frames) * pattern.strip
+  prove round >= 0
+  stripes.strips_repeat_in_order(pattern, round, steps % pattern.frames, column)
 }
 
 fn bars(design: Design) -> Text {
