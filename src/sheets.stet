@@ -129,9 +129,6 @@ pub proof fn slits_show_one_frame(design: Design, steps: Size, off: Int, column:
   prove 0 <= column - place - index * pattern.pitch() < pattern.strip
 
   spec round = index - spare_bars(design) + steps / pattern.frames
-  prove place + index * pattern.pitch()
-    == (round * pattern.frames + steps % pattern.frames) * pattern.strip
-  prove round >= 0
   stripes.strips_repeat_in_order(pattern, round, steps % pattern.frames, column)
 }
 
