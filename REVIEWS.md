@@ -75,3 +75,91 @@ Each of these was seen, and is deliberate or isn't ruled out.
   empty and cut files, and a folder in place of each sheet. No frame or old sheet was lost.
 - **Size.** 240 frames take 3 s. Three frames of 43,000 halftone dots take 11 s, and three of 42,000
   touching squares take 33 s.
+
+## 2027-01-06, at a57432a
+
+A second look at the same code, where the review above didn't go. Its findings aren't repeated.
+
+### Bugs, worst first
+Each frame is given twice, as in `stripes f.svg f.svg --card 105x148 --line 0.25 -o out`. Shapes that
+are given bare go in `<svg viewBox="0 0 105 148">`.
+
+**1. Many touching shapes of one color take minutes, where as many in two colors take seconds.** This
+writes a black square as 300 x 300 pixels, as a pixel art export would:
+
+    print('<svg viewBox="0 0 300 300">')
+    for y in range(300):
+        for x in range(300):
+            print(f'<rect x="{x}" y="{y}" width="1" height="1"/>')
+    print('</svg>')
+
+- Right answer: a few seconds. The same 90,000 squares take 4 s as a red and black checkerboard,
+  which is a far busier picture.
+- It takes 153 s, with no sign of progress. At 200 x 200 it takes 30 s, so the time grows as the
+  square of the number of shapes.
+- Dense stippling does the same. Black dots of radius 0.6, strewn over 85 x 128 mm, take 8 s for
+  20,000 and 154 s for 80,000. Three frames of a halftone of 43,000 dots take 9 s if the dots are
+  apart, and 120 s if they run together.
+
+**2. A wedge on a disc is printed with specks along its arc, which are then reported.** This is a
+disc with an open mouth:
+
+    <circle cx="50" cy="70" r="40" fill="navy"/>
+    <path d="M50 70L82 46A40 40 0 0 1 82 94z" fill="white"/>
+
+- Right answer: a bare mouth, and `Details: none found too narrow to survive`. The wedge's arc lies
+  exactly on the circle, so the drawing has no navy there.
+- picture.svg has lone navy dots across the mouth, such as `M2040 1261h1v1h-1z`. The report says
+  `Details: 18 too narrow to survive`, such as `0.04 x 0.04 mm at 86.36 across, 53.38 down is finer
+  than the printer's line`.
+- A gold wedge does the same. A quarter that's turned on a disc, as for a spinning ball, gets no
+  details upright and 22 with `rotate(30 50 70)`.
+
+**3. Shapes that can't be seen in the frame are reported as lost.** Each of these gets `Details: 2 too
+narrow to survive`, and the right answer is none, since nothing that shows is lost.
+
+- A hairline that a later shape covers. It says `0.04 x 30.06 mm at 29.97 across, 19.98 down is finer
+  than the printer's line`, though picture.svg is byte for byte that of the square alone. At
+  `width="0.1"` it isn't reported.
+
+      <rect x="30" y="20" width="0.01" height="30" fill="red"/>
+      <rect x="10" y="10" width="50" height="50"/>
+
+- A black speck on that black square, `<circle cx="30" cy="30" r="0.005"/>`. NOTES.md says that an
+  outline that touches a surviving shape of its color is a tip, which is reported only from 2 mm.
+- A straight curve, which has no inside: `<path d="M10 10C20 20 40 40 60 60"/>`. It says `50.04 x
+  50.04 mm at 9.99 across, 9.99 down is finer than the printer's line`. `M10 10L60 60` isn't reported.
+
+### For the owner to decide
+Each of these was seen, and is deliberate or isn't ruled out.
+- **Dropping frames can cut out half of a motion, and not thin it.** Take eight frames of a ball that
+  crosses the card, `<circle cx="X" cy="60" r="5"/>` with X at 9, 21 and so on to 93. With `--card
+  55x85 --line 0.3`, frames 5, 6, 7 and 8 are kept, so the ball never shows on the left half. Every
+  other frame would keep the whole path. This follows NOTES.md: balls that don't overlap differ by
+  the same amount however far apart they are, so rounding picks the drops. With `--card 105x148 --line
+  0.5`, frames 1 to 5 are kept.
+- **One slanted hairline can count as hundreds of details.** `<rect x="10" y="10" width="0.02"
+  height="80" transform="rotate(-30 10 10)"/>` gives 693 in each frame, and the report lists specks of
+  0.08 mm first. At `width="0.1"` it's one detail.
+- **A blend of close colors is reported band by band,** though it prints well. Of 256 bands from red
+  to yellow, each 0.2 mm tall, all are reported. On a round blend, the rings hide most of the frame in
+  details.svg. Gradients are refused, so a blend is what a maker would turn to.
+- **Frames in UTF-16 or Latin-1 are refused,** even for one accent in a comment, and so is a tag or an
+  attribute whose name isn't ASCII. README.md doesn't say so.
+
+### Tried, with nothing found
+- **Dropping.** On 900 random cards of 2 to 12 frames, 390 of them with drops, the Frames and Dropped
+  lines and the names in details.svg matched a separate model.
+- **No overlap (12).** On those cards, every sheet and report was byte for byte that of 6011c28, the
+  last commit before the ticket for `--overlap`.
+- **Lining up.** On the 550 of them with `--page`, the Measure line matched the cut marks. README.md's
+  step 3 found just one place where the bands close, and it was the first frame's.
+- **The preview in Chromium,** stopped at each step, with and without an overlap, and on screens
+  scaled by 1.25 and 1.5. Each step showed the right frame alone. A picture of 15 MB opened and printed.
+- **Colors.** 86 spellings of fills and other properties were compared with Chromium. All that were
+  accepted matched, but for three oddities: `rgb(10%,20,30)`, `hsl(120,100,25)` and
+  `systemLanguage="none"` are drawn here, and not there.
+- **Paths and options.** Output folders with `..`, links, odd names or a missing parent, sheets that
+  are links, names that aren't UTF-8, a byte-order mark, and decimal commas. No frame was written over.
+- **Other busy frames.** Engraved lines, fur, a sunburst, 20,000 triangles, a map that's mostly off
+  the page and a deep zoom each took 22 s or less, for three frames.
