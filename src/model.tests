@@ -32,19 +32,34 @@ fn unlikeness(a: Grid, b: Grid) -> Int {
   all_dots(a).sum(((x, y)) => [0, 1, 2].sum(at => (light(a[y][x])[at] - light(b[y][x])[at]).abs()))
 }
 
-// Returns the frames that are kept, and the others in the order that they go.
-pub fn cut(grids: [Grid], room: Int) -> (List<Int>, List<Int>) {
-  var kept = List.filled_by(grids.size, frame => frame), dropped = List<Int>()
+// Returns the frames that are kept, and the others in the order that they go. `apart` says how
+// unlike two of the `given` frames are.
+pub fn thin(given: Int, room: Int, apart: fn(Int, Int) -> Int) -> (List<Int>, List<Int>) {
+  var kept = List.filled_by(given, frame => frame), dropped = List<Int>()
   while kept.size > room {
-    ring = (kept.last_items(1) + kept + kept.first_items(1)).map(frame => grids[frame])
-    ranks = List.filled_by(kept.size, at => {
-      (unlikeness(ring[at], ring[at + 1]) + unlikeness(ring[at + 1], ring[at + 2]), -at)
+    ring = kept.last_items(1) + kept + kept.first_items(1)
+    scores = List.filled_by(kept.size, at => {
+      apart(ring[at], ring[at + 1]) + apart(ring[at + 1], ring[at + 2])
     })
 
-    dropped.push(kept.remove(-ranks.sorted()[0].1))
+    ranks = List.filled_by(kept.size, at => {
+      var steps = 0
+      for goal in ring[at + 1..at + 3] {
+        steps += 1
+        while (ring[at] + steps) % given != goal { steps += 1 }
+      }
+
+      (100 * scores[at] > 101 * scores.sorted()[0], steps, -at)
+    })
+
+    dropped.push(kept.remove(-ranks.sorted()[0].2))
   }
 
   (kept, dropped)
+}
+
+pub fn cut(grids: [Grid], room: Int) -> (List<Int>, List<Int>) {
+  thin(grids.size, room, (a, b) => unlikeness(grids[a], grids[b]))
 }
 
 // Returns the dots that touch one, if only at a corner, and have its color.

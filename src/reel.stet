@@ -37,15 +37,35 @@ spec fn unlikeness(rows: [List<Size>], playing: [Size], at: Int) -> Int {
   apart(rows, before, frame) + apart(rows, frame, after)
 }
 
-// Says that no frame is more like its neighbors than the one at `at`, and no later one is as like.
-spec fn is_most_alike(rows: [List<Size>], playing: [Size], at: Int) -> Bool {
-  0 <= at < playing.size and every other in 0..playing.size {
-    if other <= at {
-      unlikeness(rows, playing, at) <= unlikeness(rows, playing, other)
-    } else {
-      unlikeness(rows, playing, at) < unlikeness(rows, playing, other)
-    }
+// Says that the frame at a position is at most 1% more unlike its neighbors than any other is.
+spec fn is_among_most_alike(rows: [List<Size>], playing: [Size], at: Int) -> Bool {
+  every other in 0..playing.size {
+    100 * unlikeness(rows, playing, at) <= 101 * unlikeness(rows, playing, other)
   }
+}
+
+// How many steps apart that frame's neighbors are, going forward through it in all that were given.
+spec fn steps_across(given: Int, playing: [Size], at: Int) -> Int {
+  if not (0 <= at < playing.size) { return 0 }
+  before = playing.get(at - 1) else (playing[playing.size - 1] - given)
+  after = playing.get(at + 1) else (playing[0] + given)
+  after - before
+}
+
+// Says that the frame at `at` is among the most alike, and that of those, none has neighbors fewer
+// steps apart and no later one has them as few.
+spec fn is_most_alike(rows: [List<Size>], playing: [Size], at: Int) -> Bool {
+  0 <= at < playing.size
+    and is_among_most_alike(rows, playing, at)
+    and every other in 0..playing.size {
+      if is_among_most_alike(rows, playing, other) {
+        if other <= at {
+          steps_across(rows.size, playing, at) <= steps_across(rows.size, playing, other)
+        } else {
+          steps_across(rows.size, playing, at) < steps_across(rows.size, playing, other)
+        }
+      }
+    }
 }
 
 // Says that `playing` is what's left of all the frames once those in `dropped` have gone in turn,

@@ -1,4 +1,8 @@
+import random
+import ./model
+import ./raster { Run }
 import ./sketches { from_rows }
+import ./units { Card }
 
 type Reach = Int where 0 <= it <= 20
 
@@ -26,17 +30,41 @@ test "neighbors are found again after each drop" {
 
 test "matches a simple model" (lengths: List<Reach>, wanted: Reach) {
   count = min(wanted, lengths.size)
-  var left = List.filled_by(lengths.size, frame => frame), gone = List<Int>()
-  while left.size > count {
-    ring = (left.last_items(1) + left + left.first_items(1)).map(frame => lengths[frame])
-    ranks = List.filled_by(left.size, at => {
-      ((ring[at] - ring[at + 1]).abs() + (ring[at + 1] - ring[at + 2]).abs(), -at)
-    })
-
-    gone.push(left.remove(-ranks.sorted()[0].1))
-  }
-
   reel = cut_to(count, bars(lengths))
-  expect reel.kept == left
-  expect reel.dropped == gone
+  expect (reel.kept, reel.dropped)
+    == model.thin(lengths.size, count, (a, b) => (lengths[a] - lengths[b]).abs())
+}
+
+// Frames of a bar that moves to a new column each time, so that two differ by the sum of their
+// lengths. Each is longer than `length` by its excess.
+fn moving_bars(length: Int, excesses: [Int]) -> Differences {
+  card = Card { width: excesses.size, height: 500 }
+  Differences(List.filled_by(excesses.size, x => {
+    var frame = Raster.blank(card)
+    frame.columns[x].paint(Run { start: 0, end: length + excesses[x], color: raster.black })
+    frame
+  }))
+}
+
+test "so do frames that are near the limit of 1%" (seed: u32, extra: Reach, room: Reach) {
+  var rng = random.new(seed)
+  excesses = List.filled_by(room + extra + 1, _ => rng.below(5))
+  reel = cut_to(room, moving_bars(100, excesses))
+  expect (reel.kept, reel.dropped) == model.thin(excesses.size, room, (a, b) => {
+    if a == b { 0 } else { 200 + excesses[a] + excesses[b] }
+  })
+}
+
+test "if frames are all about as alike, no gap is as much as twice an even share of the motion" (
+  seed: u32,
+  extra: Reach,
+  room: Reach,
+) {
+  var rng = random.new(seed)
+  (count, given) = (room + 2, room + 2 + 2 * extra)
+  kept = cut_to(count, moving_bars(400, List.filled_by(given, _ => rng.below(5)))).kept
+  for at, frame in kept {
+    next = kept.get(at + 1) else (kept[0] + given)
+    expect (next - frame) * count < 2 * given
+  }
 }
