@@ -1,11 +1,7 @@
 # Notes
 
 ## Open questions
-- **May `--overlap` leave a slit that's open, but finer than `--line`?** The ticket refuses only an
-  overlap that closes the slits. Rule 3 forbids such a slit, so here it's refused too. A card whose
-  strips are just a line wide can then have no overlap at all.
-- **Should a detail that only the wider bars hide be reported?** The ticket doesn't say. Here it is,
-  by rule 6, so `--overlap` can add to the report's Details and to the rings in details.svg.
+None.
 
 ## Rules that must always hold
 1. Each strip shows exactly one of my frames, and the frames repeat in strict order.
@@ -14,7 +10,7 @@
 4. The overlay shows one frame at a time, with a slit over the middle of each of its strips, and
    sliding it shows the next.
 5. No frame is dropped if there's room for it. The one most like its neighbors goes first, and the
-   rest stay in my order.
+   rest stay in my order. Frames that are all equally alike are thinned along the whole motion.
 6. A shape never vanishes from a frame without my being told.
 7. My frames' files are never written over.
 8. Every piece on a page is, dot for dot, the one that I get without `--page`, and starts on a whole
@@ -33,8 +29,8 @@
   pitch. That's a fortieth of the card's width unless `--pitch` says otherwise, and never more than
   the overlay slides.
 - The first and last frames are neighbors, so either of them can be dropped.
-- Two frames differ by their red, green and blue, summed over every dot. If several are equally like
-  their neighbors, the last of them is dropped.
+- Two frames differ by their red, green and blue, summed over every dot. How unlike its neighbors a
+  frame is, is the sum of its differences from the two of them.
 - A detail is lost where it's less than a finest line tall, and where no slit shows a finest line's
   width of what's tall enough, with the overlay at its frame's place. Gaps between shapes count, but
   bare paper at the card's edge doesn't. Lost dots of one color that touch are one detail.
@@ -76,6 +72,7 @@
 - The report's Overlay line gives a slit between two bars, and a bar between two slits.
 - An overlap that leaves a slit closed or finer than the printer's line is refused. The refusal gives
   the most that these strips allow.
+- A detail that only the wider bars hide is reported and ringed too.
 - If the card is a whole number of pitches wide, the overlay ends at its right edge when it's shut.
   Mounted too far left, it leaves that much of the last strip bare beside it, with or without overlap.
 

@@ -92,14 +92,51 @@ fn Differences.around(self, kept: [Size], at: Size) -> Int {
   @between(kept[before], kept[at]) + @between(kept[at], kept[after])
 }
 
-// Returns the position of the frame that's most like its neighbors, or the last such.
-fn Differences.most_alike(self, kept: [Size]) -> Size {
+// How many steps apart those two neighbors are, in all the frames that were given.
+fn Differences.gap(self, kept: [Size], at: Size) -> Int {
+  require at < kept.size
+  claim result == steps_across(@rows.size, kept, at)
+
+  before = if at == 0 { kept[kept.size - 1] - @rows.size } else { kept[at - 1] }
+  after = if at + 1 == kept.size { kept[0] + @rows.size } else { kept[at + 1] }
+  after - before
+}
+
+// Returns the position of a frame that no other beats for likeness to its neighbors.
+fn Differences.least_unlike(self, kept: [Size]) -> Size {
   require not kept.is_empty()
-  claim is_most_alike(@rows, kept, result)
+  claim result < kept.size
+  claim every other in 0..kept.size {
+    unlikeness(@rows, kept, result) <= unlikeness(@rows, kept, other)
+  }
 
   var best = 0
   for at in 0..kept.size {
     if @around(kept, at) <= @around(kept, best) { best = at }
+  }
+
+  best
+}
+
+// Returns the position of the frame that's most like its neighbors. Frames within 1% count as
+// equals, or rounding would choose among them. Of equals, it's the last that leaves the least gap.
+fn Differences.most_alike(self, kept: [Size]) -> Size {
+  require not kept.is_empty()
+  claim is_most_alike(@rows, kept, result)
+
+  var best = @least_unlike(kept)
+  least = @around(kept, best)
+  for at in 0..kept.size {
+    invariant 0 <= best < kept.size and 100 * unlikeness(@rows, kept, best) <= 101 * least
+    invariant every other in 0..at {
+      if 100 * unlikeness(@rows, kept, other) <= 101 * least {
+        steps_across(@rows.size, kept, best)
+          <= steps_across(@rows.size, kept, other) - if other > best { 1 } else { 0 }
+      }
+    }
+
+    is_as_alike = @around(kept, at) - least <= least / 100
+    if is_as_alike and @gap(kept, at) <= @gap(kept, best) { best = at }
   }
 
   best
