@@ -627,3 +627,38 @@ test "frames are equally alike up to 1% above the least, and no further" with sc
     expect said.contains("Dropped: {dropped} (")
   })
 }
+
+const twice_on_a6 = "f f --card 105x148 --line 0.25 -o out"
+const no_details = "Details: none found too narrow to survive\n"
+
+test "a background that's short of its page by a rounding error isn't reported" with scenarios {
+  with_tool(() => {
+    write_file(
+      "f",
+      """
+        <svg width="105mm" height="148mm" viewBox="0 0 396.85 559.37">
+        <rect width="100%" height="100%" fill="navy"/><circle cx="200" cy="280" r="80" fill="gold"/>
+        </svg>
+        """,
+    )
+    expect run_command(twice_on_a6).stdout.ends_with(no_details)
+  })
+}
+
+test "a hairline on such a background still is" with scenarios {
+  with_tool(() => {
+    write_a6(
+      "f",
+      """
+        <rect width="104.999" height="148" fill="navy"/>
+        <rect x="30" y="20" width="0.01" height="30" fill="gold"/>
+        """,
+    )
+    expect run_command(twice_on_a6).stdout.ends_with("""
+      Details: 2 too narrow to survive, ringed in details.svg
+        f: 0.04 x 30.06 mm at 29.97 across, 19.98 down is finer than the printer's line
+        f: 0.04 x 30.06 mm at 29.97 across, 19.98 down is finer than the printer's line
+
+      """)
+  })
+}
