@@ -117,3 +117,71 @@ test "the corners of bold shapes, and seams that rounding leaves, aren't taken f
   // A seam that happens to cross a dot's center does leave a speck.
   expect lost_from(shapes).all(detail => detail.dots > 0)
 }
+
+// In thousandths of a dot. Nothing this narrow counts as a hairline.
+type Seam = Int where 3 <= it <= 60
+type Tiles = Int where 1 <= it <= 5
+
+// Returns a square in so many tiles each way, each a seam short of its neighbors and the edge.
+fn tiling(pose: Pose, reach: F64, count: Tiles, seam: Seam) -> List<Outline> {
+  (side, inset) = (2.0 * reach / F64(count), F64(seam) / 2000.0)
+  List.filled_by(count * count, at => {
+    (left, top) = (F64(at % count) * side - reach, F64(at / count) * side - reach)
+    pose.box(left + inset, top + inset, left + side - inset, top + side - inset)
+  })
+}
+
+const upright = Pose { degrees: 0, is_square: true, right: 0, down: 0 }
+
+test "tiles that print whole aren't reported, whatever rounding leaves beside them" (
+  pose: Pose,
+  count: Tiles,
+  seam: Seam,
+) {
+  ground = shape(upright.box(-30.0, -30.0, 30.0, 30.0), :red)
+  (under, tiles): (List<Shape>, List<Outline>) = each(
+    ([], tiling(upright, 30.0, count, seam)),
+    ([Shape { ..ground, color: raster.paper }], tiling(upright, 30.0, count, seam)),
+    ([], tiling(pose, 18.0, count, seam)),
+    ([ground], tiling(pose, 18.0, count, seam)),
+    (
+      tiling(pose, 18.0, count, seam).map(tile => shape(tile, :white)),
+      tiling(pose, 18.0, count, seam),
+    ),
+  )
+  over: List<Shape> = each(tiles.map(tile => shape(tile, :black)), [
+    Shape { outlines: tiles, color: raster.black, rule: :evenodd },
+  ])
+
+  // A seam that happens to cross a dot's center does leave a speck.
+  expect lost_from(under + over).all(detail => detail.dots > 0)
+}
+
+test "a shape or a hole that's left no wider than a seam is still reported" (
+  pose: Pose,
+  seam: Seam,
+) {
+  thin = F64(seam) / 1000.0
+  (ground, outer) = (pose.box(-99.0, -99.0, 99.0, 99.0), pose.box(-12.0, -12.0, 12.0, 12.0))
+  inner = pose.box(thin - 12.0, thin - 12.0, 12.0 - thin, 12.0 - thin)
+  shapes: List<Shape> = each(
+    [shape(outer, :red), shape(inner, :white)],
+    [shape(ground, :black), shape(outer, each(Ink.white, Ink.red)), shape(inner, :black)],
+    [Shape { outlines: [ground, outer, inner], color: raster.black, rule: :evenodd }],
+    // None of the red shape's own edges shows.
+    [
+      shape(ground, :red),
+      Shape { outlines: [ground, outer], color: raster.black, rule: :evenodd },
+      shape(inner, :black),
+    ],
+    [
+      shape(ground, :red),
+      shape(pose.box(-99.0, -99.0, -12.0, 99.0), :black),
+      shape(pose.box(thin - 12.0, -99.0, 99.0, 99.0), :black),
+    ],
+  )
+
+  // Where the sliver crosses a dot's center, it's that speck that's ringed.
+  lost = lost_from(shapes)
+  expect is_ringed(pose.place([(-12.0, 0.0)])[0], lost) or lost.any(detail => detail.dots > 0)
+}
