@@ -11,7 +11,8 @@ None.
    sliding it shows the next.
 5. No frame is dropped if there's room for it. The one most like its neighbors goes first, and the
    rest stay in my order. Frames that are all equally alike are thinned along the whole motion.
-6. A shape never vanishes from a frame without my being told.
+6. A shape never vanishes from a frame without my being told, and one that prints whole is never
+   reported as lost.
 7. My frames' files are never written over.
 8. Every piece on a page is, dot for dot, the one that I get without `--page`, and starts on a whole
    dot. The strips, frames, preview and details don't depend on the page.
@@ -40,6 +41,8 @@ None.
 - A part of an outline, or a gap, counts as a shape if it's a tenth of a dot wide and about three dots
   long. Anything finer or shorter is reported only if it's at the middle of one of an outline's edges
   (about eight are tried), and no edge's middle shows in the dots.
+- Such a fine gap outside a shape, beside another or the page's edge, is a seam and no loss. It's
+  reported only if it covers a dot, or if it shows a shape whose ink is printed nowhere about it.
 - A slanted line is measured along the printer's rows and columns. So with `--line 0.25`, a straight
   diagonal of 0.2 mm can go unreported.
 - Widths of strip are compared by the number of dots in the details that they'd lose with no overlap.

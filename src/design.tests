@@ -118,8 +118,7 @@ test "the corners of bold shapes, and seams that rounding leaves, aren't taken f
   expect lost_from(shapes).all(detail => detail.dots > 0)
 }
 
-// In thousandths of a dot. Nothing this narrow counts as a hairline.
-type Seam = Int where 3 <= it <= 60
+type Seam = Int where 3 <= it <= 60  // In thousandths of a dot.
 type Tiles = Int where 1 <= it <= 5
 
 // Returns a square in so many tiles each way, each a seam short of its neighbors and the edge.
@@ -153,8 +152,12 @@ test "tiles that print whole aren't reported, whatever rounding leaves beside th
     Shape { outlines: tiles, color: raster.black, rule: :evenodd },
   ])
 
-  // A seam that happens to cross a dot's center does leave a speck.
-  expect lost_from(under + over).all(detail => detail.dots > 0)
+  // A seam that happens to cross a dot's center does leave a speck. One that's slanted can be a
+  // tenth of a dot along a row or a column, and then a bit of it counts, but never a whole tile.
+  for detail in lost_from(under + over) {
+    is_bit = min(detail.area.across.size(), detail.area.down.size()) < 7
+    expect detail.dots > 0 or (is_bit and not pose.is_square)
+  }
 }
 
 test "a shape or a hole that's left no wider than a seam is still reported" (

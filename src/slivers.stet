@@ -1,6 +1,6 @@
 // Finds an outline that covers dots, but that other outlines hide or cut away until what's left of
 // it falls between them. A hairline border that's drawn as one rectangle on another is like that.
-import ./drawing { Area, Drawing, Outline, Point }
+import ./drawing { Area, Drawing, Outline, Page, Point, Shape }
 import ./raster { Color, Raster }
 
 // How far to each side of an edge its colors are looked up, in dots.
@@ -12,19 +12,25 @@ const edges_tried = 8
 // An outline's place in the drawing, and the corners of a box around it.
 data Extent { shape: Size, outline: Size, low: Point, high: Point }
 
+// Returns the corners of a box around an outline.
+fn corners(outline: Outline) -> (Point, Point)? {
+  first = try outline.first()
+  var low = first, high = first
+  for point in outline {
+    low = low.min(point)
+    high = high.max(point)
+  }
+
+  (low, high)
+}
+
 // Returns the extents from the top shape down.
 fn extents_of(drawn: Drawing) -> List<Extent> {
   var found = List<Extent>()
   for shape, each_shape in reverse drawn.shapes {
     for outline, points in each_shape.outlines {
-      first = points.first() else continue
-      var extent = Extent { shape, outline, low: first, high: first }
-      for point in points {
-        extent.low = extent.low.min(point)
-        extent.high = extent.high.max(point)
-      }
-
-      found.push(extent)
+      (low, high) = corners(points) else continue
+      found.push(Extent { shape, outline, low, high })
     }
   }
 
@@ -45,8 +51,8 @@ fn winding(outline: Outline, point: Point) -> Int {
   turns
 }
 
-// Returns the drawing's own color at a point, whatever the dots around it have.
-fn color_at(drawn: Drawing, extents: [Extent], point: Point) -> Color {
+// Returns the shape that's on top at a point, whatever the dots around it have.
+fn shape_at(drawn: Drawing, extents: [Extent], point: Point) -> Size? {
   var turns = 0
   for at, extent in extents {
     if extent.low.x <= point.x <= extent.high.x and extent.low.y <= point.y <= extent.high.y {
@@ -54,54 +60,84 @@ fn color_at(drawn: Drawing, extents: [Extent], point: Point) -> Color {
     }
 
     if turns == 0 or extents.get(at + 1)?.shape == extent.shape { continue }
-    if drawn.shapes[extent.shape].rule.is_inside(turns) { return drawn.shapes[extent.shape].color }
+    if drawn.shapes[extent.shape].rule.is_inside(turns) { return extent.shape }
     turns = 0
   }
 
-  raster.paper
+  none
 }
 
-// Returns whether some of the area's dots have a color and some don't.
-fn has_edge_of(color: Color, area: Area, picture: Raster) -> Bool {
-  var has_color = false, has_other = false
+fn color_of(drawn: Drawing, shape: Size?) -> Color {
+  shape.map(at => drawn.shapes[at].color) else raster.paper
+}
+
+// Whether some of an area's dots have a color, and whether some have another.
+data Share { has_color: Bool = false, has_other: Bool = false }
+
+fn share_of(color: Color, area: Area, picture: Raster) -> Share {
+  var share = Share {}
   for x in area.across.start..area.across.end {
     runs = picture.columns[x].runs[..]
     for run in runs[runs.partition_point(above => above.end <= area.down.start)..] {
       if run.start >= area.down.end { break }
-      if run.color == color { has_color = true } else { has_other = true }
+      if run.color == color { share.has_color = true } else { share.has_other = true }
     }
   }
 
-  has_color and has_other
+  share
+}
+
+// Returns whether no dot anywhere about a shape has its ink.
+fn is_unprinted(shape: Shape, page: Page, picture: Raster) -> Bool {
+  shape.color != raster.paper and shape.outlines.all(outline => {
+    (low, high) = corners(outline) else return true
+    not share_of(shape.color, page.dots_around(low, high, 0.5), picture).has_color
+  })
 }
 
 // Returns where an outline has an edge that shows in the drawing, but none that shows in `picture`,
 // which is its rendering. It only looks at the middles of edges.
+//
+// One side of such an edge is lost. If that's just a seam outside the outline, then the outline is
+// no loss, and nor is the seam, unless it's all there is of a shape underneath.
 pub fn find(drawn: Drawing, picture: Raster) -> List<Area> {
   extents = extents_of(drawn)
-  var found = List<Area>()
+  var found = List<Area>(), told = Set<Size>(), seams = Map<Size, Area>()
   for extent in extents {
     color = drawn.shapes[extent.shape].color
     outline = drawn.shapes[extent.shape].outlines[extent.outline]
     edges = List
       .filled_by(outline.size, at => (outline[at], outline[(at + 1) % outline.size]))
       .filter(((from, to)) => from != to and drawn.page.has(from.mix(to, 0.5)))
-    is_rendered = edges.any(((from, to)) => {
+    shares = edges.map(((from, to)) => {
       middle = from.mix(to, 0.5)
-      has_edge_of(color, drawn.page.dots_around(middle, middle, 1.5), picture)
+      share_of(color, drawn.page.dots_around(middle, middle, 1.5), picture)
     })
 
-    if is_rendered { continue }
+    if shares.any(share => share.has_color and share.has_other) { continue }
     for at in 0..edges.size by max(edges.size / edges_tried, 1) {
       (from, to) = edges[at]
       (middle, aside) =
         (from.mix(to, 0.5), (to - from).perpendicular() * (reach / (to - from).length()))
-      sides = [middle + aside, middle - aside]
-      if sides.count(side => color_at(drawn, extents, side) == color) == 1 {
+      sides = [middle + aside, middle - aside].map(side => (side, shape_at(drawn, extents, side)))
+      [(side, top)] = sides.filter(
+        ((_, top)) => (color_of(drawn, top) == color) != shares[at].has_color
+      ) else continue
+      if top == extent.shape or winding(outline, side) != 0 {
         found.push(drawn.page.dots_around(extent.low, extent.high, 0.5))
+        _ = told.add(extent.shape)
         break
       }
+
+      under = top else continue
+      seam = drawn.page.dots_around(from.min(to), from.max(to), 0.5)
+      seams[under] = seams.get(under)?.joined(seam) else seam
     }
+  }
+
+  for under, seam in seams {
+    if told.has(under) { continue }
+    if is_unprinted(drawn.shapes[under], drawn.page, picture) { found.push(seam) }
   }
 
   found

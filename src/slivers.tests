@@ -1,5 +1,5 @@
 import vectors { vec2 }
-import ./drawing { FillRule, Page, Shape }
+import ./drawing { FillRule }
 import ./sketches { Ink }
 import ./units { Card }
 
@@ -64,7 +64,7 @@ test "the color at a dot's center is the one that it's rendered in" (
   extents = extents_of(drawn)
   for x, column in drawn.render(card).columns {
     for y, color in sketches.dots(column) {
-      expect color_at(drawn, extents, vec2(F64(x) + 0.5, F64(y) + 0.5)) == color
+      expect color_of(drawn, shape_at(drawn, extents, vec2(F64(x) + 0.5, F64(y) + 0.5))) == color
     }
   }
 }
