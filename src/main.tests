@@ -662,3 +662,24 @@ test "a hairline on such a background still is" with scenarios {
       """)
   })
 }
+
+test "a wedge on a disc leaves no specks along its arc" with scenarios {
+  wedge = each(
+    "<path d='M50 70L82 46A40 40 0 0 1 82 94z' fill='white'/>",
+    "<path d='M50 70L90 70A40 40 0 0 1 50 110z' fill='gold' transform='rotate(30 50 70)'/>",
+  )
+  with_tool(() => {
+    write_a6("f", "<circle cx='50' cy='70' r='40' fill='navy'/>{wedge}")
+    expect run_command(twice_on_a6).stdout.ends_with(no_details)
+    expect not saved("picture.svg").contains("h1v1h")
+  })
+}
+
+test "shapes that meet on a dot's center have no bare line between them" with scenarios {
+  posts = ["0", "0.1", "0.2", "0.3"].map(x => "<rect x='{x}' width='0.1' height='0.4'/>")
+  with_tool(() => {
+    write_file("f", "<svg viewBox='0 0 0.4 0.4'>{posts.join("")}</svg>")
+    expect run_command("f f --card 55x85 --line 0.25 -o out").stdout.ends_with(no_details)
+    expect saved("picture.svg").contains(`d="M0 354h1296v1299h-1296z"`)
+  })
+}
