@@ -40,7 +40,7 @@ None.
   touches a surviving shape of its color, and so is a tip of that.
 - A part of an outline, or a gap, counts as a shape if it's a tenth of a dot wide and about three dots
   long. Anything finer or shorter is reported only if it's at the middle of one of an outline's edges
-  (about eight are tried), and no edge's middle shows in the dots.
+  (about eight are tried, and a curve counts as several), and no edge's middle shows in the dots.
 - Such a fine gap outside a shape, beside another or the page's edge, is a seam and no loss. It's
   reported only if it covers a dot, or if it shows a shape whose ink is printed nowhere about it.
 - A slanted line is measured along the printer's rows and columns. So with `--line 0.25`, a straight

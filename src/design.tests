@@ -1,7 +1,7 @@
 import vectors { vec2 }
 import ./drawing { Outline, Page, Point, Shape }
 import ./pen { Transform }
-import ./sketches { Ink }
+import ./sketches { Ink, polygon }
 import ./svg/frame
 
 // At 127 dpi a dot is 0.2 mm, so this card is 60 dots square, its line is 2 and 2 mm takes 10.
@@ -20,14 +20,14 @@ type Thickness = Int where 12 <= it <= 60  // In hundredths of a dot.
 // Turns a figure about the middle of the card, and moves it by part of a dot.
 data Pose { degrees: Degrees, is_square: Bool, right: Hundredths, down: Hundredths }
 
-fn Pose.place(self, corners: [(F64, F64)]) -> Outline {
+fn Pose.place(self, corners: [(F64, F64)]) -> List<Point> {
   turn = Transform.rotation(F64(if @is_square { @degrees / 90 * 90 } else { @degrees }))
   origin = vec2(30.0 + F64(@right) / 100.0, 30.0 + F64(@down) / 100.0)
   corners.map(((x, y)) => turn.apply(vec2(x, y)) + origin)
 }
 
 fn Pose.box(self, left: F64, top: F64, right: F64, bottom: F64) -> Outline {
-  @place([(left, top), (right, top), (right, bottom), (left, bottom)])
+  polygon(@place([(left, top), (right, top), (right, bottom), (left, bottom)]))
 }
 
 fn shape(outline: Outline, ink: Ink) -> Shape {
@@ -54,7 +54,7 @@ test "a long hairline is ringed from end to end, however it's made and however i
 ) {
   // Each has a hairline from 0 to 18 along the x axis, and a bold part of the same outline.
   hair = F64(thickness) / 100.0
-  whisker = pose.place([
+  whisker = polygon(pose.place([
     (-12.0, -6.0),
     (0.0, -6.0),
     (0.0, 0.0),
@@ -63,7 +63,7 @@ test "a long hairline is ringed from end to end, however it's made and however i
     (0.0, hair),
     (0.0, 6.0),
     (-12.0, 6.0),
-  ])
+  ]))
   block = shape(pose.box(-12.0, 0.0, 18.0, 20.0), :black)
   shapes: List<Shape> = each(
     [shape(whisker, :black)],
@@ -79,7 +79,14 @@ test "a long hairline is ringed from end to end, however it's made and however i
 fn check_short_hairline(pose: Pose) {
   bar = shape(pose.box(-10.0, 0.0, 5.0, 10.0), :black)
   cover = shape(
-    pose.place([(-12.0, -2.0), (0.0, -2.0), (0.0, 0.2), (7.0, 0.2), (7.0, 12.0), (-12.0, 12.0)]),
+    polygon(pose.place([
+      (-12.0, -2.0),
+      (0.0, -2.0),
+      (0.0, 0.2),
+      (7.0, 0.2),
+      (7.0, 12.0),
+      (-12.0, 12.0),
+    ])),
     :white,
   )
   expect is_ringed(pose.place([(2.5, 0.0)])[0], lost_from([bar, cover]))
@@ -108,7 +115,7 @@ test "the corners of bold shapes, and seams that rounding leaves, aren't taken f
 ) {
   shapes: List<Shape> = each(
     [shape(pose.box(-15.0, -15.0, 15.0, 15.0), :black)],
-    [shape(pose.place([(-15.0, -15.0), (20.0, 0.0), (-15.0, 15.0)]), :red)],
+    [shape(polygon(pose.place([(-15.0, -15.0), (20.0, 0.0), (-15.0, 15.0)])), :red)],
     [
       shape(pose.box(-15.0, -15.0, 0.0, 15.0), :red),
       shape(pose.box(0.05, -15.0, 15.0, 15.0), :black),

@@ -1,14 +1,15 @@
 // Filled shapes, and the dots that they cover. Coordinates are in dots from the card's top left
 // corner, and a dot is covered if its center is.
 import vectors { vec2 }
+import ./edges { Edge }
 import ./raster { Color, Line, Raster, Run }
 import ./stripes { Span }
 import ./units { Card }
 
 pub type Point = vectors.Vec2<F64>
 
-// A closed polygon.
-pub type Outline = List<Point>
+// Each edge starts where the one before it ends, and the first where the last does.
+pub type Outline = List<Edge>
 
 pub type FillRule = nonzero | evenodd
 
@@ -39,15 +40,23 @@ pub data Drawing { page: Page, shapes: List<Shape> }
 // an edge that heads right, or else -1.
 data Crossing { x: Int, y: Int, turn: Int }
 
-// Returns the first dot whose center is at or past a coordinate, clipped to the page.
-fn first_dot(coordinate: F64, page: Span) -> Int {
-  (coordinate - 0.5).ceil().to_int_clamped(page.start, page.end)
+// Where a dot is looked at. Round numbers often put an edge on its very center, and then rounding
+// errors would decide, and could give the dot to neither of two shapes that meet there.
+const center = vec2(0.5 + 1.0e-8, 0.5 + 0.987e-6)
+
+// These return the first dot whose center is at or past a coordinate, clipped to the page.
+fn first_column(x: F64, page: Span) -> Int {
+  (x - center.x).ceil().to_int_clamped(page.start, page.end)
+}
+
+fn first_row(y: F64, page: Span) -> Int {
+  (y - center.y).ceil().to_int_clamped(page.start, page.end)
 }
 
 fn Area.part_between(self, low: Point, high: Point) -> Area {
   Area {
-    across: Span { start: first_dot(low.x, @across), end: first_dot(high.x, @across) },
-    down: Span { start: first_dot(low.y, @down), end: first_dot(high.y, @down) },
+    across: Span { start: first_column(low.x, @across), end: first_column(high.x, @across) },
+    down: Span { start: first_row(low.y, @down), end: first_row(high.y, @down) },
   }
 }
 
@@ -65,14 +74,11 @@ pub fn Page.dots_around(self, low: Point, high: Point, margin: F64) -> Area {
 fn crossings(outlines: [Outline], page: Area) -> List<Crossing> {
   var found = List<Crossing>()
   for outline in outlines {
-    for at, from in outline {
-      to = outline[(at + 1) % outline.size]
-
-      // Always working from the left end makes shapes that share an edge round it the same way.
-      (left, right, turn) = if from.x < to.x { (from, to, 1) } else { (to, from, -1) }
-      for x in first_dot(left.x, page.across)..first_dot(right.x, page.across) {
-        y = left.y + (F64(x) + 0.5 - left.x) * (right.y - left.y) / (right.x - left.x)
-        found.push(Crossing { x, y: first_dot(y, page.down), turn })
+    for edge in outline {
+      Span { start, end } = page.part_between(edge.from.min(edge.to), edge.from.max(edge.to)).across
+      turn = if edge.from.x < edge.to.x { 1 } else { -1 }
+      for x in start..end {
+        found.push(Crossing { x, y: first_row(edge.y_at(F64(x) + center.x), page.down), turn })
       }
     }
   }
@@ -111,7 +117,7 @@ pub fn Drawing.render(self, card: Card) -> Raster {
 }
 
 fn Shape.moved(self, place: fn(Point) -> Point) -> Shape {
-  Shape { ..self, outlines: @outlines.map(outline => outline.map(place)) }
+  Shape { ..self, outlines: @outlines.map(outline => outline.map(edge => edge.moved(place))) }
 }
 
 // Returns the colors down the middle of each column, in `steps` for each dot, to the page's foot.
@@ -119,8 +125,8 @@ pub fn Drawing.fine_columns(self, steps: Int) -> List<Line> {
   stretch = F64(steps)
   reach = Span { start: 0, end: (@page.dots.down.end + 1) * steps }
   down = Span {
-    start: first_dot(@page.low.y * stretch, reach),
-    end: first_dot(@page.high.y * stretch, reach),
+    start: first_row(@page.low.y * stretch, reach),
+    end: first_row(@page.high.y * stretch, reach),
   }
 
   var columns = List.filled(@page.dots.across.end, Line.blank(down.end))
@@ -156,18 +162,25 @@ fn Page.is_crossed(self, from: Point, to: Point) -> Bool {
 
 pub fn Page.has(self, point: Point) -> Bool { @is_crossed(point, point) }
 
-// Returns the dots around an outline, unless it's off the page or has no inside at all.
-fn surroundings(outline: Outline, page: Page) -> Area? {
+// Returns the corners of a box around an outline.
+pub fn corners(outline: Outline) -> (Point, Point)? {
   first = try outline.first()
-  var low = first, high = first, is_on_page = false, has_inside = false
-  for at, from in outline {
-    to = outline[(at + 1) % outline.size]
-    if page.is_crossed(from, to) { is_on_page = true }
-    if (from - first).cross(to - first) != 0.0 { has_inside = true }
-    low = low.min(from)
-    high = high.max(from)
+  var low = first.from, high = first.from
+  for edge in outline {
+    low = low.min(edge.to)
+    high = high.max(edge.to)
   }
 
+  (low, high)
+}
+
+// Returns the dots around an outline, unless it's off the page or has no inside but for rounding.
+fn surroundings(outline: Outline, page: Page) -> Area? {
+  (low, high) = try corners(outline)
+  (first, least) = (outline[0].from, 1.0e-9 * (high - low).length())
+  pieces = outline.flat_map(edge => edge.pieces())
+  is_on_page = pieces.any(piece => page.is_crossed(piece.from, piece.to))
+  has_inside = pieces.any(piece => (piece.from - first).cross(piece.to - first).abs() > least)
   if not (is_on_page and has_inside) { return none }
   page.dots_around(low, high, 0.5)
 }

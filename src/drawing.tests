@@ -1,10 +1,10 @@
-import ./sketches { to_rows }
+import ./sketches { polygon, to_rows }
 
 const card = Card { width: 6, height: 4 }
 const whole_card = Page(vec2(0.0, 0.0), vec2(6.0, 4.0), card)
 
 fn rectangle(left: F64, top: F64, right: F64, bottom: F64) -> Outline {
-  [vec2(left, top), vec2(right, top), vec2(right, bottom), vec2(left, bottom)]
+  polygon([vec2(left, top), vec2(right, top), vec2(right, bottom), vec2(left, bottom)])
 }
 
 fn rows_of(shapes: List<Shape>, page: Page = whole_card) -> List<Text> {
@@ -33,7 +33,7 @@ test "a dot is covered if the outline winds around it" (
 ) {
   // The small shift keeps every edge off the dots' centers, where the angles would be ambiguous.
   outline = corners.map(((x, y)) => vec2(F64(x) + 0.01, F64(y)))
-  rows = rows_of([Shape { outlines: [outline], color: 0, rule }])
+  rows = rows_of([Shape { outlines: [polygon(outline)], color: 0, rule }])
   for y in 0..4 {
     for x in 0..6 {
       center = vec2(F64(x) + 0.5, F64(y) + 0.5)
@@ -62,7 +62,7 @@ test "a hairline between the dots is found, even as part of a larger shape" {
 }
 
 test "a shape that's off the page, or has no size, isn't missed" {
-  past_corner: Outline = [vec2(-3.0, 2.0), vec2(2.0, -3.0), vec2(-3.0, -3.0)]
+  past_corner = polygon([vec2(-3.0, 2.0), vec2(2.0, -3.0), vec2(-3.0, -3.0)])
   expect missed([rectangle(6.0, 0.0, 9.0, 4.0), rectangle(1.0, 1.0, 1.0, 3.0), past_corner]) == []
 }
 

@@ -9,7 +9,7 @@ import ./units { Dots }
 // The steps that each dot's height or width is divided into.
 const steps = 100
 
-// Rounded numbers and flattened curves leave seams between shapes, which are no loss. So a hairline
+// Rounded numbers leave seams between shapes, which are no loss. So a hairline
 // has to be this many steps wide, and this many dots long, since a seam looks wider at the one or
 // two dots where it's crossed at a glancing angle.
 const narrowest = 10

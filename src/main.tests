@@ -664,14 +664,24 @@ test "a hairline on such a background still is" with scenarios {
 }
 
 test "a wedge on a disc leaves no specks along its arc" with scenarios {
-  wedge = each(
-    "<path d='M50 70L82 46A40 40 0 0 1 82 94z' fill='white'/>",
-    "<path d='M50 70L90 70A40 40 0 0 1 50 110z' fill='gold' transform='rotate(30 50 70)'/>",
+  (wedge, rest) = each(
+    (
+      "<path d='M50 70L82 46A40 40 0 0 1 82 94z' fill='white'/>",
+      "d='M50 70L82 46A40 40 0 1 0 82 94z'",
+    ),
+    (
+      "<path d='M50 70L90 70A40 40 0 0 1 50 110z' fill='gold' transform='rotate(30 50 70)'/>",
+      "d='M50 70L90 70A40 40 0 1 0 50 110z' transform='rotate(30 50 70)'",
+    ),
   )
   with_tool(() => {
     write_a6("f", "<circle cx='50' cy='70' r='40' fill='navy'/>{wedge}")
     expect run_command(twice_on_a6).stdout.ends_with(no_details)
-    expect not saved("picture.svg").contains("h1v1h")
+
+    // It's printed just as if the disc had never been under the wedge.
+    picture = saved("picture.svg")
+    write_a6("f", "<path {rest} fill='navy'/>{wedge}")
+    expect run_command(twice_on_a6).exit_code == 0 and saved("picture.svg") == picture
   })
 }
 

@@ -1,10 +1,8 @@
-// Turns lines, curves and arcs in a drawing's own coordinates into polygons on the card.
+// Turns lines, curves and arcs in a drawing's own coordinates into outlines on the card.
 import math { pi, tau }
 import vectors { vec2 }
 import ./drawing { Outline, Point }
-
-// How far, in dots, a polygon may stray from its curve.
-const tolerance = 0.05
+import ./edges { Bend, Edge }
 
 // How far from the card a point may be, in dots. This bounds the number of pieces in a curve.
 const max_reach = 1.0e9
@@ -64,8 +62,13 @@ fn Pen.on_card(self, point: Point) -> Point {
 
 // Ends the current outline, and starts another.
 pub fn Pen.move_to(edit self, point: Point) {
-  outline = replace(edit @current, [])
-  if outline.size >= 3 { @finished.push(outline) }
+  var outline = replace(edit @current, [])
+  if outline.size >= 2 or outline.any(edge => edge.bend is not none) {
+    (from, to) = (outline[outline.size - 1].to, outline[0].from)
+    if from != to { outline.push(Edge { from, to }) }
+    @finished.push(outline)
+  }
+
   @start = point
   @position = point
 }
@@ -73,27 +76,47 @@ pub fn Pen.move_to(edit self, point: Point) {
 pub fn Pen.close(edit self) { @move_to(@start) }
 
 pub fn Pen.line_to(edit self, end: Point) {
-  if @current.is_empty() { @current.push(@on_card(@position)) }
-  @current.push(@on_card(end))
+  (from, to) = (@on_card(@position), @on_card(end))
+  if from != to { @current.push(Edge { from, to }) }
   @position = end
+}
+
+// Adds a curve that doesn't turn back on the card.
+fn Pen.bend_to(edit self, first: Point, second: Point, end: Point, weight: F64 = 1.0) {
+  bend = Bend { first: @on_card(first), second: @on_card(second), weight }
+  @current.push(Edge { from: @on_card(@position), to: @on_card(end), bend })
+  @position = end
+}
+
+// Returns the stretches from 0 to 1 that lie between a curve's turns.
+fn stretches(turns: [F64]) -> List<(F64, F64)> {
+  cuts = [0.0] + turns.filter(t => 1.0e-9 < t < 1.0 - 1.0e-9).sorted_by(t => t) + [1.0]
+  List.filled_by(cuts.size - 1, at => (cuts[at], cuts[at + 1]))
+}
+
+// Returns where a cubic turns back along one axis, given the three steps between its control
+// points. A turn that it doesn't have is out of range, or a NaN.
+fn cubic_turns(p: F64, q: F64, r: F64) -> List<F64> {
+  root = (q * q - p * r).sqrt()
+  larger = if q < p { p - q + root } else { p - q - root }
+  [larger / (p - 2.0 * q + r), p / larger]
+}
+
+// Returns a point of a cubic if all three are the same t, and a handle of a part of it if they're
+// that part's ends. This is de Casteljau's construction.
+fn blend(points: [Point; 4], t: F64, u: F64, v: F64) -> Point {
+  [a, b, c] = [0, 1, 2].map(at => points[at].mix(points[at + 1], t)) else panic("there are three")
+  a.mix(b, u).mix(b.mix(c, u), v)
 }
 
 pub fn Pen.cubic_to(edit self, first: Point, second: Point, end: Point) {
   (a, b, c, d) = (@on_card(@position), @on_card(first), @on_card(second), @on_card(end))
-  if @current.is_empty() { @current.push(a) }
-
-  // Wang's formula gives the number of equal pieces that stay within the tolerance. With fewer than
-  // three, a very slim shape could come out with no inside, and be lost without a warning.
-  bend = max((a - b * 2.0 + c).length(), (b - c * 2.0 + d).length())
-  needed = (0.75 * bend / tolerance).sqrt().ceil().to_int() else panic("the points are in reach")
-  pieces = max(needed, 3)
-  for piece in 1..pieces {
-    t = F64(piece) / F64(pieces)
-    s = 1.0 - t
-    @current.push(a * (s * s * s) + b * (3.0 * s * s * t) + c * (3.0 * s * t * t) + d * (t * t * t))
+  (p, q, r) = (b - a, c - b, d - c)
+  points = [@position, first, second, end]
+  for (from, to) in stretches(cubic_turns(p.x, q.x, r.x) + cubic_turns(p.y, q.y, r.y)) {
+    reached = if to == 1.0 { end } else { blend(points, to, to, to) }
+    @bend_to(blend(points, from, from, to), blend(points, from, to, to), reached)
   }
-
-  @line_to(end)
 }
 
 pub fn Pen.quadratic_to(edit self, control: Point, end: Point) {
@@ -116,24 +139,32 @@ pub fn Pen.arc_to(edit self, arc: Arc, end: Point) {
   }.after(Transform.scaling(radii.x * growth, radii.y * growth))
 
   side = if arc.is_large == arc.is_clockwise { -1.0 } else { 1.0 }
-  depth = max(1.0 / half_chord.length_squared() - 1.0, 0.0).sqrt()
+
+  // The square root would make a rounding error large enough to move a half circle off its center.
+  spare = 1.0 / half_chord.length_squared() - 1.0
+  depth = if spare < 1.0e-12 { 0.0 } else { spare.sqrt() }
   center = half_chord.perpendicular() * (side * depth)
   short_way = 2.0 * half_chord.length().atan2(center.length())
   sweep = if arc.is_large { tau - short_way } else { short_way }
 
-  // A cubic follows a sixteenth of a circle to within a ten-millionth of its radius.
-  pieces = (sweep / (pi / 8.0)).ceil().to_int(1, 16) else fail TooFarOut {}
-  step = (if arc.is_clockwise { sweep } else { -sweep }) / F64(pieces)
-  handle = (step / 4.0).tan() * 4.0 / 3.0
-  var from = (half_chord + center) * -1.0
-  for piece in 1..=pieces {
-    to = from.rotate(heading(step))
-    @cubic_to(
+  // On the card, the arc turns back along each axis once in every half turn.
+  spoke = (half_chord + center) * -1.0
+  way = if arc.is_clockwise { 1.0 } else { -1.0 }
+  (out, along) = (to_drawing.stretch(spoke), to_drawing.stretch(spoke.perpendicular() * way))
+  (u, v) = (@to_card.stretch(out), @to_card.stretch(along))
+  turns = [v.x.atan2(u.x), v.y.atan2(u.y)].flat_map(angle => [angle, angle + pi, angle + tau])
+  for (start, stop) in stretches(turns.map(angle => angle / sweep)) {
+    from = spoke.rotate(heading(start * sweep * way))
+    to = spoke.rotate(heading(stop * sweep * way))
+    half = heading((stop - start) * sweep / 2.0)
+    weight = (1.0 + 2.0 * half.x) / 3.0
+    handle = way * 2.0 * half.y / (3.0 * weight)
+    @bend_to(
       to_drawing.apply(center + from + from.perpendicular() * handle),
       to_drawing.apply(center + to - to.perpendicular() * handle),
-      if piece == pieces { end } else { to_drawing.apply(center + to) },
+      if stop == 1.0 { end } else { to_drawing.apply(center + to) },
+      weight,
     )
-    from = to
   }
 }
 

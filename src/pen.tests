@@ -1,8 +1,10 @@
-fn arc_outline(arc: Arc, from: Point, to: Point) -> Outline {
+// Returns points all along an arc, from one end to the other.
+fn arc_outline(arc: Arc, from: Point, to: Point) -> List<Point> {
   var pen = Pen(Transform {})
   pen.move_to(from)
   pen.arc_to(arc, to)
-  pen.finish()[0]
+  curves = pen.finish()[0].filter(edge => edge.bend is not none)
+  [from] + curves.flat_map(edge => edge.pieces()).flat_map(piece => [piece.middle, piece.to])
 }
 
 test "transforms apply from the inside out" {
@@ -23,7 +25,7 @@ test "each of the four arcs stays on its circle, and goes the right way round" {
   var angle = 0.0
   for at in 1..spokes.size {
     (a, b) = (spokes[at - 1], spokes[at])
-    expect (a.mix(b, 0.5).length() - 100.0).abs() <= tolerance
+    expect (b.length() - 100.0).abs() <= 1.0e-9
     angle += a.cross(b).atan2(a.dot(b))
   }
 
@@ -46,4 +48,22 @@ test "an outline with no inside is left out" {
 test "a point that's out of reach is refused" {
   var pen = Pen(Transform.scaling(each(1.0e10, F64.infinity()), 1.0))
   expect pen.line_to(vec2(1.0, 1.0)) fails TooFarOut {}
+}
+
+type Place = Int where -9 <= it <= 9
+
+test "a curve's edges join up, and none turns back" (places: [(Place, Place); 6], is_large: Bool) {
+  points = places.map(((x, y)) => vec2(F64(x), F64(y)))
+  var pen = Pen(Transform { x_axis: points[0], y_axis: points[1] })
+  pen.cubic_to(points[2], points[3], points[4])
+  pen.arc_to(Arc { radii: points[2], is_large, is_clockwise: each(true, false) }, points[5])
+  outline = pen.finish()[0]
+  for at, edge in outline {
+    expect edge.to == outline[(at + 1) % outline.size].from
+    for piece in edge.pieces() {
+      onward =
+        (piece.to - piece.from).abs() + (edge.to - piece.to).abs() + (piece.from - edge.from).abs()
+      expect (onward - (edge.to - edge.from).abs()).length() < 1.0e-9
+    }
+  }
 }

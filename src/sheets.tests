@@ -31,7 +31,7 @@ fn design_of(drawings: [Drawing], line: LineMicrons, slide: SlideMicrons = 2000)
 fn drawing_of(triangle: Triangle) -> Drawing {
   (a, b, c, ink) = triangle
   shape = Shape {
-    outlines: [[vec2(F64(a), 0.0), vec2(F64(b), 6.0), vec2(F64(c), 6.0)]],
+    outlines: [sketches.polygon([vec2(F64(a), 0.0), vec2(F64(b), 6.0), vec2(F64(c), 6.0)])],
     color: ink.color,
     rule: :nonzero,
   }
@@ -383,7 +383,7 @@ fn overlapping_design(
   whole = [vec2(0.0, 0.0), vec2(41.0, 0.0), vec2(41.0, 6.0), vec2(0.0, 6.0)]
   Design(request, inks.first_items(frames).map(ink => Drawing {
     page: Page(vec2(0.0, 0.0), vec2(41.0, 6.0), card),
-    shapes: [Shape { outlines: [copy whole[..]], color: ink.color, rule: :nonzero }],
+    shapes: [Shape { outlines: [sketches.polygon(whole)], color: ink.color, rule: :nonzero }],
   }))
 }
 

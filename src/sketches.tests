@@ -1,4 +1,6 @@
 // Small pictures for tests, written with a character for each dot.
+import ./drawing { Outline, Point }
+import ./edges { Edge }
 import ./raster { Color, Line, Raster }
 
 pub table Ink | mark: u8 | color: Color {
@@ -35,4 +37,11 @@ pub fn to_rows(picture: Raster) -> List<Text> {
   }
 
   rows
+}
+
+pub fn polygon(corners: [Point]) -> Outline {
+  List.filled_by(corners.size, at => Edge {
+    from: corners[at],
+    to: corners[(at + 1) % corners.size],
+  })
 }

@@ -1,35 +1,27 @@
 // Finds an outline that covers dots, but that other outlines hide or cut away until what's left of
 // it falls between them. A hairline border that's drawn as one rectangle on another is like that.
-import ./drawing { Area, Drawing, Outline, Page, Point, Shape }
+import ./drawing { Area, Drawing, Outline, Page, Point, Shape, corners }
+import ./edges { Piece }
 import ./raster { Color, Raster }
 
 // How far to each side of an edge its colors are looked up, in dots.
 const reach = 0.001
 
-// Looking up a color is slow, so it's done at about this many of an outline's edges.
-const edges_tried = 8
+// Looking up a color is slow, so it's done at about this many pieces of an outline's edges.
+const pieces_tried = 8
+
+// A piece that's shorter than this, in dots, is left by rounding and could point any way.
+const shortest = 1.0e-6
 
 // An outline's place in the drawing, and the corners of a box around it.
 data Extent { shape: Size, outline: Size, low: Point, high: Point }
-
-// Returns the corners of a box around an outline.
-fn corners(outline: Outline) -> (Point, Point)? {
-  first = try outline.first()
-  var low = first, high = first
-  for point in outline {
-    low = low.min(point)
-    high = high.max(point)
-  }
-
-  (low, high)
-}
 
 // Returns the extents from the top shape down.
 fn extents_of(drawn: Drawing) -> List<Extent> {
   var found = List<Extent>()
   for shape, each_shape in reverse drawn.shapes {
-    for outline, points in each_shape.outlines {
-      (low, high) = corners(points) else continue
+    for outline, edges in each_shape.outlines {
+      (low, high) = corners(edges) else continue
       found.push(Extent { shape, outline, low, high })
     }
   }
@@ -39,12 +31,10 @@ fn extents_of(drawn: Drawing) -> List<Extent> {
 
 fn winding(outline: Outline, point: Point) -> Int {
   var turns = 0
-  for at, from in outline {
-    to = outline[(at + 1) % outline.size]
-    if (from.x <= point.x) == (to.x <= point.x) { continue }
-    y = from.y + (point.x - from.x) * (to.y - from.y) / (to.x - from.x)
-    if y < point.y {
-      turns += if from.x < to.x { 1 } else { -1 }
+  for edge in outline {
+    if (edge.from.x <= point.x) == (edge.to.x <= point.x) { continue }
+    if edge.y_at(point.x) < point.y {
+      turns += if edge.from.x < edge.to.x { 1 } else { -1 }
     }
   }
 
@@ -96,7 +86,7 @@ fn is_unprinted(shape: Shape, page: Page, picture: Raster) -> Bool {
 }
 
 // Returns where an outline has an edge that shows in the drawing, but none that shows in `picture`,
-// which is its rendering. It only looks at the middles of edges.
+// which is its rendering. It only looks at the middles of edges' pieces.
 //
 // One side of such an edge is lost. If that's just a seam outside the outline, then the outline is
 // no loss, and nor is the seam, unless it's all there is of a shape underneath.
@@ -106,19 +96,17 @@ pub fn find(drawn: Drawing, picture: Raster) -> List<Area> {
   for extent in extents {
     color = drawn.shapes[extent.shape].color
     outline = drawn.shapes[extent.shape].outlines[extent.outline]
-    edges = List
-      .filled_by(outline.size, at => (outline[at], outline[(at + 1) % outline.size]))
-      .filter(((from, to)) => from != to and drawn.page.has(from.mix(to, 0.5)))
-    shares = edges.map(((from, to)) => {
-      middle = from.mix(to, 0.5)
-      share_of(color, drawn.page.dots_around(middle, middle, 1.5), picture)
+    pieces = outline
+      .flat_map(edge => edge.pieces())
+      .filter(piece => (piece.to - piece.from).length() > shortest and drawn.page.has(piece.middle))
+    shares = pieces.map(piece => {
+      share_of(color, drawn.page.dots_around(piece.middle, piece.middle, 1.5), picture)
     })
 
     if shares.any(share => share.has_color and share.has_other) { continue }
-    for at in 0..edges.size by max(edges.size / edges_tried, 1) {
-      (from, to) = edges[at]
-      (middle, aside) =
-        (from.mix(to, 0.5), (to - from).perpendicular() * (reach / (to - from).length()))
+    for at in 0..pieces.size by max(pieces.size / pieces_tried, 1) {
+      Piece { from, middle, to } = pieces[at]
+      aside = (to - from).perpendicular() * (reach / (to - from).length())
       sides = [middle + aside, middle - aside].map(side => (side, shape_at(drawn, extents, side)))
       [(side, top)] = sides.filter(
         ((_, top)) => (color_of(drawn, top) == color) != shares[at].has_color

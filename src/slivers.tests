@@ -1,12 +1,13 @@
 import vectors { vec2 }
 import ./drawing { FillRule }
-import ./sketches { Ink }
+import ./sketches { Ink, polygon }
 import ./units { Card }
 
 const card = Card { width: 20, height: 10 }
 
 fn square(left: F64, top: F64, side: F64) -> Outline {
-  [vec2(left, top), vec2(left + side, top), vec2(left + side, top + side), vec2(left, top + side)]
+  (right, bottom) = (left + side, top + side)
+  polygon([vec2(left, top), vec2(right, top), vec2(right, bottom), vec2(left, bottom)])
 }
 
 fn shape(outlines: List<Outline>, ink: Ink) -> Shape {
@@ -56,7 +57,7 @@ test "the color at a dot's center is the one that it's rendered in" (
 ) {
   // The small shift keeps every edge off the dots' centers.
   drawn = drawing_of(shapes.map(((outlines, ink, rule)) => Shape {
-    outlines: outlines.map(corners => corners.map(((x, y)) => vec2(F64(x) + 0.001, F64(y)))),
+    outlines: outlines.map(points => polygon(points.map(((x, y)) => vec2(F64(x) + 0.001, F64(y))))),
     color: ink.color,
     rule,
   }))

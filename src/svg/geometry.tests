@@ -1,4 +1,5 @@
 import /src/drawing { Outline }
+import /src/sketches { polygon }
 
 fn outlines(path: Str) -> List<Outline> {
   var pen = Pen(Transform {})
@@ -12,8 +13,8 @@ test "numbers may be packed together" {
 
 test "a closed outline returns to its start" {
   expect outlines("M1 1H5V4zl2 0 0 2") == [
-    [vec2(1.0, 1.0), vec2(5.0, 1.0), vec2(5.0, 4.0)],
-    [vec2(1.0, 1.0), vec2(3.0, 1.0), vec2(3.0, 3.0)],
+    polygon([vec2(1.0, 1.0), vec2(5.0, 1.0), vec2(5.0, 4.0)]),
+    polygon([vec2(1.0, 1.0), vec2(3.0, 1.0), vec2(3.0, 3.0)]),
   ]
 }
 
@@ -26,7 +27,8 @@ test "short forms draw the same as long ones" {
 }
 
 test "a quadratic curve follows its parabola" {
-  points = outlines("M-10 100Q0-100 10 100")[0]
+  points =
+    outlines("M-10 100Q0-100 10 100")[0].flat_map(edge => edge.pieces()).map(piece => piece.to)
   expect points.size > 20 and points.all(point => (point.y - point.x * point.x).abs() < 1.0e-9)
 }
 

@@ -1,0 +1,72 @@
+// The edges of shapes. A curve is kept as a curve, since two that coincide would stray from each
+// other if each were cut into straight pieces, and dots would show between them.
+import ./drawing { Point }
+
+// The handles of a cubic curve. They pull with a `weight` of 1, or less to make an exact arc.
+pub data Bend { first: Point, second: Point, weight: F64 = 1.0 }
+
+// An edge never turns back, either across or down, so its ends are the corners of a box around it.
+pub data Edge { from: Point, to: Point, bend: Bend? = none }
+
+pub fn Edge.moved(self, place: fn(Point) -> Point) -> Edge {
+  bend = @bend.map(bend => Bend { ..bend, first: place(bend.first), second: place(bend.second) })
+  Edge { from: place(@from), to: place(@to), bend }
+}
+
+// Returns the point that's some way along, where `t` runs from 0 to 1.
+fn Edge.at(self, t: F64) -> Point {
+  bend = @bend else return @from.mix(@to, t)
+  s = 1.0 - t
+  pull = 3.0 * bend.weight * s * t
+  sum = @from * (s * s * s) + (bend.first * s + bend.second * t) * pull + @to * (t * t * t)
+  sum * (1.0 / (s * s * s + pull + t * t * t))
+}
+
+// How near to a given x, in dots, a point that's found on a curve has to be.
+const precision = 1.0e-10
+
+// Returns where the edge is at an x between its ends.
+pub fn Edge.y_at(self, x: F64) -> F64 {
+  bend = @bend else {
+    // Always working from the left end makes shapes that share an edge round it the same way.
+    (left, right) = if @from.x < @to.x { (@from, @to) } else { (@to, @from) }
+    return left.y + (x - left.x) * (right.y - left.y) / (right.x - left.x)
+  }
+
+  // This is Newton's method, which halves the range instead whenever it would step outside it.
+  (a, b) = (@from.x - x, (bend.first.x - x) * bend.weight)
+  (c, d) = ((bend.second.x - x) * bend.weight, @to.x - x)
+  var low = 0.0, high = 1.0, t = a / (a - d)
+  for _ in 0..64 {
+    s = 1.0 - t
+    miss = a * s * s * s + 3.0 * s * t * (b * s + c * t) + d * t * t * t
+    if miss.abs() <= precision { break }
+    if (miss < 0.0) == (a < d) { low = t } else { high = t }
+    next = t - miss / (3.0 * ((b - a) * s * s + 2.0 * (c - b) * s * t + (d - c) * t * t))
+    t = if low < next < high { next } else { (low + high) / 2.0 }
+  }
+
+  @at(t).y
+}
+
+// A stretch of an edge that's all but straight. Its three points are on the edge itself.
+pub data Piece { from: Point, middle: Point, to: Point }
+
+// About how far, in dots, a piece may be from straight.
+const flatness = 0.05
+
+pub fn Edge.pieces(self) -> List<Piece> {
+  bend = @bend else return [Piece { from: @from, middle: @at(0.5), to: @to }]
+
+  // This is Wang's formula. With fewer than three pieces, a very slim shape could seem to have no
+  // inside, and be lost without a warning.
+  (a, b, c, d) = (@from, bend.first, bend.second, @to)
+  bow = max((a - b * 2.0 + c).length(), (b - c * 2.0 + d).length())
+  needed = (0.75 * bow / flatness).sqrt().ceil().to_int() else panic("the points are in reach")
+  count = max(needed, 3)
+  List.filled_by(count, piece => Piece {
+    from: @at(F64(piece) / F64(count)),
+    middle: @at((F64(piece) + 0.5) / F64(count)),
+    to: @at(F64(piece + 1) / F64(count)),
+  })
+}
