@@ -24,3 +24,22 @@ strew() {
 grid "<rect x='%d' y='%d' width='1' height='1'/>" | check '300 300'
 grep -qF 'Details: none found' said
 strew 40000 "<circle cx='%.3f' cy='%.3f' r='0.6'/>" | check '105 148'
+
+# The same goes for outlines of one path, for shapes that others hide, for those under an outline of
+# very many edges, and for those that are all lost.
+{ echo "<path d='"; grid 'M%d %dh1v1h-1z'; echo "'/>"; } | check '300 300'
+grep -qF 'Details: none found' said
+{
+  strew 20000 "<circle cx='%.3f' cy='%.3f' r='0.6' fill='red'/>"
+  grid "<rect x='%d' y='%d' width='1' height='1'/>"
+} | check '300 300'
+grep -qF 'Details: none found' said
+{
+  strew 20000 "<circle cx='%.3f' cy='%.3f' r='0.6' fill='red'/>"
+  echo "<polygon points='"
+  awk 'BEGIN { for (at = 0; at < 200000; at++) print 52 + 99 * cos(at / 31831), 74 + 99 * sin(at / 31831) }'
+  echo "'/>"
+} | check '105 148'
+grep -qF 'Details: none found' said
+strew 80000 "<rect x='%.3f' y='%.3f' width='0.01' height='0.2'/>" | check '105 148'
+grep -q 'Details: [0-9]\{6\} too narrow' said
