@@ -128,9 +128,9 @@ fn Trial.all_lost(
   limits: Limits,
 ) -> List<Detail> {
   missed = drawing.between_dots() + slivers.find(drawing, frame)
-  known = missed + @lost[place].map(detail => detail.area)
+  known = Set.of(missed + @lost[place].map(detail => detail.area))
   hairs = hairlines.find(drawing, frame, limits.noticeable)
-    .filter(hair => not known.any(area => area.is_near(hair)))
+    .filter(hair => not hair.nearby().any(area => known.has(area)))
   unseen = (missed + hairs).map(area => Detail { cause: :too_fine, area, dots: 0 })
   var found = @lost[place] + unseen, listed = Set<Area>()
   found.sort_by(detail => (-detail.dots, detail.area.down.start, detail.area.across.start))

@@ -23,10 +23,11 @@ pub fn Area.joined(self, other: Area) -> Area {
   Area { across: @across.joined(other.across), down: @down.joined(other.down) }
 }
 
-// Returns whether each side is within a dot of the other's.
-pub fn Area.is_near(self, other: Area) -> Bool {
-  [(@across, other.across), (@down, other.down)].all(((a, b)) => {
-    (a.start - b.start).abs() <= 1 and (a.end - b.end).abs() <= 1
+// Returns every area whose sides are each within a dot of this one's.
+pub fn Area.nearby(self) -> List<Area> {
+  List.filled_by(81, at => Area {
+    across: Span { start: @across.start + at % 3 - 1, end: @across.end + at / 3 % 3 - 1 },
+    down: Span { start: @down.start + at / 9 % 3 - 1, end: @down.end + at / 27 - 1 },
   })
 }
 

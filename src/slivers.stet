@@ -2,60 +2,17 @@
 // it falls between them. A hairline border that's drawn as one rectangle on another is like that.
 import ./drawing { Area, Drawing, Outline, Page, Point, Shape, corners }
 import ./edges { Piece }
+import ./probes
 import ./raster { Color, Raster }
 
 // How far to each side of an edge its colors are looked up, in dots.
 const reach = 0.001
 
-// Looking up a color is slow, so it's done at about this many pieces of an outline's edges.
+// Colors are looked up at about this many pieces of an outline's edges.
 const pieces_tried = 8
 
 // A piece that's shorter than this, in dots, is left by rounding and could point any way.
 const shortest = 1.0e-6
-
-// An outline's place in the drawing, and the corners of a box around it.
-data Extent { shape: Size, outline: Size, low: Point, high: Point }
-
-// Returns the extents from the top shape down.
-fn extents_of(drawn: Drawing) -> List<Extent> {
-  var found = List<Extent>()
-  for shape, each_shape in reverse drawn.shapes {
-    for outline, edges in each_shape.outlines {
-      (low, high) = corners(edges) else continue
-      found.push(Extent { shape, outline, low, high })
-    }
-  }
-
-  found
-}
-
-fn winding(outline: Outline, point: Point) -> Int {
-  var turns = 0
-  for edge in outline {
-    if (edge.from.x <= point.x) == (edge.to.x <= point.x) { continue }
-    if edge.y_at(point.x) < point.y {
-      turns += if edge.from.x < edge.to.x { 1 } else { -1 }
-    }
-  }
-
-  turns
-}
-
-// Returns the shape that's on top at a point, whatever the dots around it have.
-fn shape_at(drawn: Drawing, extents: [Extent], point: Point) -> Size? {
-  var turns = 0
-  for at, extent in extents {
-    if extent.low.x <= point.x <= extent.high.x and extent.low.y <= point.y <= extent.high.y {
-      turns += winding(drawn.shapes[extent.shape].outlines[extent.outline], point)
-    }
-
-    if turns == 0 or extents.get(at + 1)?.shape == extent.shape { continue }
-    if drawn.shapes[extent.shape].rule.is_inside(turns) { return extent.shape }
-    turns = 0
-  }
-
-  none
-}
 
 fn color_of(drawn: Drawing, shape: Size?) -> Color {
   shape.map(at => drawn.shapes[at].color) else raster.paper
@@ -85,46 +42,69 @@ fn is_unprinted(shape: Shape, page: Page, picture: Raster) -> Bool {
   })
 }
 
+// Returns the points just to each side of a piece's middle.
+fn sides_of(piece: Piece) -> List<Point> {
+  step = piece.to - piece.from
+  aside = step.perpendicular() * (reach / step.length())
+  [piece.middle + aside, piece.middle - aside]
+}
+
+// A piece to look up. `is_inked` says that the dots around it all have its outline's color, and
+// otherwise none has.
+data Spot { piece: Piece, is_inked: Bool }
+
+// Returns the pieces of an outline to look up, or none if one of them shows in the picture.
+fn spots_of(outline: Outline, color: Color, page: Page, picture: Raster) -> List<Spot> {
+  var spots = List<Spot>()
+  for piece in outline.flat_map(edge => edge.pieces()) {
+    if (piece.to - piece.from).length() <= shortest or not page.has(piece.middle) { continue }
+    share = share_of(color, page.dots_around(piece.middle, piece.middle, 1.5), picture)
+    if share.has_color and share.has_other { return [] }
+    spots.push(Spot { piece, is_inked: share.has_color })
+  }
+
+  spots.chunks(max(spots.size / pieces_tried, 1)).map(chunk => chunk[0])
+}
+
 // Returns where an outline has an edge that shows in the drawing, but none that shows in `picture`,
 // which is its rendering. It only looks at the middles of edges' pieces.
 //
 // One side of such an edge is lost. If that's just a seam outside the outline, then the outline is
 // no loss, and nor is the seam, unless it's all there is of a shape underneath.
 pub fn find(drawn: Drawing, picture: Raster) -> List<Area> {
-  extents = extents_of(drawn)
-  var found = List<Area>(), told = Set<Size>(), seams = Map<Size, Area>()
-  for extent in extents {
-    color = drawn.shapes[extent.shape].color
-    outline = drawn.shapes[extent.shape].outlines[extent.outline]
-    pieces = outline
-      .flat_map(edge => edge.pieces())
-      .filter(piece => (piece.to - piece.from).length() > shortest and drawn.page.has(piece.middle))
-    shares = pieces.map(piece => {
-      share_of(color, drawn.page.dots_around(piece.middle, piece.middle, 1.5), picture)
-    })
-
-    if shares.any(share => share.has_color and share.has_other) { continue }
-    for at in 0..pieces.size by max(pieces.size / pieces_tried, 1) {
-      Piece { from, middle, to } = pieces[at]
-      aside = (to - from).perpendicular() * (reach / (to - from).length())
-      sides = [middle + aside, middle - aside].map(side => (side, shape_at(drawn, extents, side)))
-      [(side, top)] = sides.filter(
-        ((_, top)) => (color_of(drawn, top) == color) != shares[at].has_color
-      ) else continue
-      if top == extent.shape or winding(outline, side) != 0 {
-        found.push(drawn.page.dots_around(extent.low, extent.high, 0.5))
-        _ = told.add(extent.shape)
-        break
+  var spots = List<(Size, Size, Spot)>()
+  for place, shape in reverse drawn.shapes {
+    for part, outline in shape.outlines {
+      for spot in spots_of(outline, shape.color, drawn.page, picture) {
+        spots.push((place, part, spot))
       }
+    }
+  }
 
-      under = top else continue
-      seam = drawn.page.dots_around(from.min(to), from.max(to), 0.5)
+  points = spots.flat_map(((_, _, spot)) => sides_of(spot.piece))
+  tops = probes.top_shapes(drawn.shapes, points)
+  var lost = Set<(Size, Size)>(), seams = Map<Size, Area>()
+  for at, (place, part, Spot { piece, is_inked }) in spots {
+    shape = drawn.shapes[place]
+    [side] = [2 * at, 2 * at + 1].filter(
+      side => (color_of(drawn, tops[side]) == shape.color) != is_inked
+    ) else continue
+    if tops[side] == place or probes.winding(shape.outlines[part], points[side]) != 0 {
+      _ = lost.add((place, part))
+    } else if tops[side] is some(under) {
+      seam = drawn.page.dots_around(piece.from.min(piece.to), piece.from.max(piece.to), 0.5)
       seams[under] = seams.get(under)?.joined(seam) else seam
     }
   }
 
+  var found = List<Area>()
+  for (place, part) in lost {
+    (low, high) = corners(drawn.shapes[place].outlines[part]) else panic("it has a piece")
+    found.push(drawn.page.dots_around(low, high, 0.5))
+    _ = seams.swap_remove(place)
+  }
+
   for under, seam in seams {
-    if told.has(under) { continue }
     if is_unprinted(drawn.shapes[under], drawn.page, picture) { found.push(seam) }
   }
 

@@ -62,10 +62,7 @@ test "the color at a dot's center is the one that it's rendered in" (
     rule,
   }))
 
-  extents = extents_of(drawn)
-  for x, column in drawn.render(card).columns {
-    for y, color in sketches.dots(column) {
-      expect color_of(drawn, shape_at(drawn, extents, vec2(F64(x) + 0.5, F64(y) + 0.5))) == color
-    }
-  }
+  centers = List.filled_by(200, at => vec2(F64(at / 10) + 0.5, F64(at % 10) + 0.5))
+  expect probes.top_shapes(drawn.shapes, centers).map(top => color_of(drawn, top))
+    == drawn.render(card).columns.flat_map(column => sketches.dots(column))
 }
