@@ -76,11 +76,11 @@ fn crossings(outlines: [Outline], page: Area) -> List<Crossing> {
   var found = List<Crossing>()
   for outline in outlines {
     for edge in outline {
-      Span { start, end } = page.part_between(edge.from.min(edge.to), edge.from.max(edge.to)).across
+      columns = page.part_between(edge.from.min(edge.to), edge.from.max(edge.to)).across
       turn = if edge.from.x < edge.to.x { 1 } else { -1 }
-      for x in start..end {
-        found.push(Crossing { x, y: first_row(edge.y_at(F64(x) + center.x), page.down), turn })
-      }
+      edge.trace(columns, center.x, (x, y) => {
+        found.push(Crossing { x, y: first_row(y, page.down), turn })
+      })
     }
   }
 
@@ -197,6 +197,7 @@ pub fn Drawing.between_dots(self) -> List<Area> {
   var found = List<Area>()
   for shape in @shapes {
     shows = shape.covers_a_dot(@page.dots)
+    if shows and shape.outlines.size == 1 { continue }
     for outline in shape.outlines {
       alone = Shape { outlines: [outline], color: shape.color, rule: shape.rule }
       if shows and alone.covers_a_dot(@page.dots) { continue }

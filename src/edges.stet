@@ -1,6 +1,7 @@
 // The edges of shapes. A curve is kept as a curve, since two that coincide would stray from each
 // other if each were cut into straight pieces, and dots would show between them.
 import ./drawing { Point }
+import ./stripes { Span }
 
 // The handles of a cubic curve. They pull with a `weight` of 1, or less to make an exact arc.
 pub data Bend { first: Point, second: Point, weight: F64 = 1.0 }
@@ -25,28 +26,49 @@ fn Edge.at(self, t: F64) -> Point {
 // How near to a given x, in dots, a point that's found on a curve has to be.
 const precision = 1.0e-10
 
-// Returns where the edge is at an x between its ends.
-pub fn Edge.y_at(self, x: F64) -> F64 {
-  bend = @bend else {
-    // Always working from the left end makes shapes that share an edge round it the same way.
-    (left, right) = if @from.x < @to.x { (@from, @to) } else { (@to, @from) }
-    return left.y + (x - left.x) * (right.y - left.y) / (right.x - left.x)
-  }
-
-  // This is Newton's method, which halves the range instead whenever it would step outside it.
+// Returns how far along a curve it's at an x between its ends. This is Newton's method, which
+// halves the range instead whenever it would step outside it.
+fn Edge.solve(self, bend: Bend, x: F64, guess: F64) -> F64 {
   (a, b) = (@from.x - x, (bend.first.x - x) * bend.weight)
   (c, d) = ((bend.second.x - x) * bend.weight, @to.x - x)
-  var low = 0.0, high = 1.0, t = a / (a - d)
+  var low = 0.0, high = 1.0, t = guess
   for _ in 0..64 {
+    if not (low < t < high) { t = (low + high) / 2.0 }
     s = 1.0 - t
     miss = a * s * s * s + 3.0 * s * t * (b * s + c * t) + d * t * t * t
-    if miss.abs() <= precision { break }
+    if miss.abs() <= precision { return t }
     if (miss < 0.0) == (a < d) { low = t } else { high = t }
-    next = t - miss / (3.0 * ((b - a) * s * s + 2.0 * (c - b) * s * t + (d - c) * t * t))
-    t = if low < next < high { next } else { (low + high) / 2.0 }
+    t -= miss / (3.0 * ((b - a) * s * s + 2.0 * (c - b) * s * t + (d - c) * t * t))
   }
 
-  @at(t).y
+  if low <= t <= high { t } else { low }
+}
+
+// Returns where the edge is at an x between its ends.
+pub fn Edge.y_at(self, x: F64) -> F64 {
+  if @bend is some(bend) { return @at(@solve(bend, x, 0.5)).y }
+
+  // Always working from the left end makes shapes that share an edge round it the same way.
+  (left, right) = if @from.x < @to.x { (@from, @to) } else { (@to, @from) }
+  left.y + (x - left.x) * (right.y - left.y) / (right.x - left.x)
+}
+
+// Visits each of some columns, with where the edge is at `offset` into it. On a curve that's
+// quicker than `y_at`, since the last three answers all but give the next.
+pub fn Edge.trace(self, columns: Span, offset: F64, visit: fn(Int, F64)) {
+  var last = 0.5, second = 0.5, third = 0.5
+  for x in columns.start..columns.end {
+    bend = @bend else {
+      visit(x, @y_at(F64(x) + offset))
+      continue
+    }
+
+    t = @solve(bend, F64(x) + offset, 3.0 * (last - second) + third)
+    third = second
+    second = last
+    last = t
+    visit(x, @at(t).y)
+  }
 }
 
 // A stretch of an edge that's all but straight. Its three points are on the edge itself.
