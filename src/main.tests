@@ -693,3 +693,10 @@ test "shapes that meet on a dot's center have no bare line between them" with sc
     expect saved("picture.svg").contains(`d="M0 354h1296v1299h-1296z"`)
   })
 }
+
+test "a black speck on a black square isn't reported" with scenarios {
+  with_tool(() => {
+    write_a6("f", "<rect x='10' y='10' width='50' height='50'/><circle cx='30' cy='30' r='0.005'/>")
+    expect run_command(twice_on_a6).stdout.ends_with(no_details)
+  })
+}
