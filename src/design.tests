@@ -293,3 +293,34 @@ test "tiles that meet leave no bare dot, whatever their unit" (count: Count, ten
   picture = parsed(tiles.join(""), "{F64(count * tenths) / 10.0}").render(request.card())
   expect sketches.to_rows(picture) == List.filled(60, "#".repeat(60))
 }
+
+fn crosses_a_dot(outline: Outline) -> Bool {
+  alone = Drawing { ..parsed(""), shapes: [shape(outline, :black)] }
+  alone.render(request.card()) != Raster.blank(request.card())
+}
+
+test "a hairline is reported unless its ink is printed all along it" (
+  pose: Pose,
+  seam: Seam,
+  length: Radius,
+) {
+  (thin, half) = (F64(seam) / 1000.0, F64(length) / 2.0)
+  (block, hair) = (pose.box(-18.0, -4.0, 18.0, 4.0), pose.box(-half, 0.0, half, thin))
+  stub = pose.box(-18.0, -4.0, -half - 2.0, 4.0)
+  (shapes, is_whole): (List<Shape>, Bool) = each(
+    ([shape(block, :black), shape(hair, :black)], true),
+    ([shape(hair, :red), shape(block, :red)], true),
+    ([Shape { outlines: [block, hair], color: raster.black, rule: :nonzero }], true),
+    ([Shape { outlines: [block, hair], color: raster.black, rule: :evenodd }], false),
+    ([shape(block, :black), shape(hair, :red)], false),
+    ([shape(stub, :black), shape(pose.box(-17.0, 0.0, half, thin), :black)], false),
+  )
+
+  // One that happens to cross a dot's center is judged by that dot, as other tests show.
+  lost = lost_from(shapes)
+  if is_whole {
+    expect lost.all(detail => detail.dots > 0)
+  } else if not crosses_a_dot(shapes.last()?.outlines.last() else hair) {
+    expect is_ringed(pose.place([(0.0, 0.0)])[0], lost)
+  }
+}
