@@ -41,8 +41,11 @@ None.
 - A part of an outline, or a gap, counts as a shape if it's a tenth of a dot wide and about three dots
   long. Anything finer or shorter is reported only if it's at the middle of one of an outline's edges
   (about eight are tried, and a curve counts as several), and no edge's middle shows in the dots.
-- Such a fine gap outside a shape, beside another or the page's edge, is a seam and no loss. It's
-  reported only if it covers a dot, or if it shows a shape whose ink is printed nowhere about it.
+- An outline that covers no dot's center is reported, even under another color, unless every dot that
+  it passes through has its ink. A hole is reported even then.
+- A gap that's too fine to count as a shape, and lies between shapes or at the page's edge, is a seam
+  and no loss. It's reported only if it covers a dot's center, or if it shows a shape whose ink is
+  printed nowhere about it.
 - A slanted line is measured along the printer's rows and columns. So with `--line 0.25`, a straight
   diagonal of 0.2 mm can go unreported.
 - Widths of strip are compared by the number of dots in the details that they'd lose with no overlap.

@@ -127,7 +127,7 @@ fn Trial.all_lost(
   drawing: Drawing,
   limits: Limits,
 ) -> List<Detail> {
-  missed = drawing.between_dots() + slivers.find(drawing, frame)
+  missed = drawing.between_dots(frame) + slivers.find(drawing, frame)
   known = Set.of(missed + @lost[place].map(detail => detail.area))
   hairs = hairlines.find(drawing, frame, limits.noticeable)
     .filter(hair => not hair.nearby().any(area => known.has(area)))

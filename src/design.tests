@@ -264,6 +264,11 @@ fn twins(size: F64, start: Degrees, turn: Degrees) -> (Text, List<Text>) {
   )
 }
 
+// A shape that covers no dot is reported even if it's hidden.
+fn is_too_small(drawn: Drawing) -> Bool {
+  drawn.render(request.card()) == Raster.blank(request.card())
+}
+
 test "a shape that's exactly covered leaves no trace, however its cover is drawn" (
   pose: Pose,
   radius: Radius,
@@ -275,11 +280,8 @@ test "a shape that's exactly covered leaves no trace, however its cover is drawn
   drawn = parsed("<g transform='{pose.transform()}'><{under}/>{over}</g>")
   made = Design(request, [drawn, drawn])
   expect made.frames[0] == Raster.blank(request.card())
-
-  // A cover that's too small for any dot is reported for its own sake.
-  if parsed("<g transform='{pose.transform()}'>{over}</g>").between_dots().is_empty() {
-    expect made.lost[0] == []
-  }
+  expect made.lost[0] == []
+    or is_too_small(parsed("<g transform='{pose.transform()}'><{under}/></g>"))
 }
 
 type Count = Int where 1 <= it <= 24
@@ -295,8 +297,7 @@ test "tiles that meet leave no bare dot, whatever their unit" (count: Count, ten
 }
 
 fn crosses_a_dot(outline: Outline) -> Bool {
-  alone = Drawing { ..parsed(""), shapes: [shape(outline, :black)] }
-  alone.render(request.card()) != Raster.blank(request.card())
+  not is_too_small(Drawing { ..parsed(""), shapes: [shape(outline, :black)] })
 }
 
 test "a hairline is reported unless its ink is printed all along it" (

@@ -2,6 +2,7 @@
 // corner, and a dot is covered if its center is.
 import vectors { vec2 }
 import ./edges { Edge }
+import ./probes
 import ./raster { Color, Line, Raster, Run }
 import ./stripes { Span }
 import ./units { Card }
@@ -192,16 +193,50 @@ fn Shape.covers_a_dot(self, page: Area) -> Bool {
   covers
 }
 
-// Returns where outlines are so fine that they fall between the dots, and `render` misses them.
-pub fn Drawing.between_dots(self) -> List<Area> {
+// Returns whether every dot that a straight line passes through has a color.
+fn Page.is_inked_along(self, from: Point, to: Point, color: Color, picture: Raster) -> Bool {
+  Area { across, down } = @dots_around(from.min(to), from.max(to), 0.5)
+  if picture.is_all(color, across, down) { return true }
+  middle = from.mix(to, 0.5)
+  (to - from).length() > 0.1
+    and @is_inked_along(from, middle, color, picture)
+    and @is_inked_along(middle, to, color, picture)
+}
+
+// Returns a point that's just inside an outline, unless it's too fine to find one.
+fn point_inside(outline: Outline) -> Point? {
+  outline.first_items(8)
+    .flat_map(edge => edge.pieces()[0].sides())
+    .first_where(side => probes.winding(outline, side) != 0)
+}
+
+// Returns where outlines are so fine that they fall between the dots, and `picture`, which is the
+// drawing's rendering, misses them. It doesn't miss one that lies wholly in dots of its own ink.
+pub fn Drawing.between_dots(self, picture: Raster) -> List<Area> {
   var found = List<Area>()
-  for shape in @shapes {
+  for place, shape in @shapes {
     shows = shape.covers_a_dot(@page.dots)
     if shows and shape.outlines.size == 1 { continue }
+    var inked = List<(Area, Point)>()
     for outline in shape.outlines {
       alone = Shape { outlines: [outline], color: shape.color, rule: shape.rule }
       if shows and alone.covers_a_dot(@page.dots) { continue }
-      found.push(surroundings(outline, @page) else continue)
+      area = surroundings(outline, @page) else continue
+      is_inked = area.across.size() > 0 and area.down.size() > 0 and outline.all(edge => {
+        edge.pieces().all(piece => @page.is_inked_along(piece.from, piece.to, shape.color, picture))
+      })
+
+      if is_inked and not shows { continue }
+      if is_inked and point_inside(outline) is some(point) {
+        inked.push((area, point))
+      } else {
+        found.push(area)
+      }
+    }
+
+    // Such an outline is still lost if it's a hole in its shape.
+    for at, top in probes.top_shapes(@shapes[place..place + 1], inked.map(((_, point)) => point)) {
+      if top is none { found.push(inked[at].0) }
     }
   }
 

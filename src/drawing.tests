@@ -51,7 +51,8 @@ test "a dot is covered if the outline winds around it" (
 
 fn missed(outlines: List<Outline>) -> List<Area> {
   shape = Shape { outlines, color: 0, rule: :evenodd }
-  Drawing { page: whole_card, shapes: [shape] }.between_dots()
+  drawn = Drawing { page: whole_card, shapes: [shape] }
+  drawn.between_dots(drawn.render(card))
 }
 
 test "a hairline between the dots is found, even as part of a larger shape" {
@@ -84,5 +85,6 @@ test "a rectangle that's on the page covers a dot or is found" (
 
   is_on_page = max(left, margin) < min(right, 60 - margin) and max(top, 0) < min(bottom, 40)
   is_inked = to_rows(drawn.render(card)).any(row => row.has('#'))
-  expect drawn.between_dots().size == if is_on_page and not is_inked { 1 } else { 0 }
+  expect drawn.between_dots(drawn.render(card)).size
+    == if is_on_page and not is_inked { 1 } else { 0 }
 }

@@ -74,6 +74,15 @@ pub fn Edge.trace(self, columns: Span, offset: F64, visit: fn(Int, F64)) {
 // A stretch of an edge that's all but straight. Its three points are on the edge itself.
 pub data Piece { from: Point, middle: Point, to: Point }
 
+// How far to each side of an edge its colors are looked up, in dots.
+const reach = 0.001
+
+// Returns the points just to each side of the middle.
+pub fn Piece.sides(self) -> List<Point> {
+  aside = (@to - @from).perpendicular().normalize_or_zero() * reach
+  [@middle + aside, @middle - aside]
+}
+
 // About how far, in dots, a piece may be from straight.
 const flatness = 0.05
 

@@ -1,6 +1,6 @@
 // Pictures on the printer's grid. A card has millions of dots but few changes of color, so each
 // column is kept as runs.
-import ./stripes { Stripes }
+import ./stripes { Span, Stripes }
 import ./units { Card }
 
 // Red, green and blue, as in 0xrrggbb.
@@ -83,6 +83,14 @@ pub fn Raster.color_at(self, x: Int, y: Int) -> Color? {
   column = try @columns.get(x)
   if not (0 <= y < column.size()) { return none }
   column.runs[column.runs.partition_point(run => run.end <= y)].color
+}
+
+// Returns whether every dot of an area has one color.
+pub fn Raster.is_all(self, color: Color, across: Span, down: Span) -> Bool {
+  down.size() == 0 or @columns[across.start..across.end].all(column => {
+    run = column.runs[column.runs.partition_point(above => above.end <= down.start)]
+    run.color == color and run.end >= down.end
+  })
 }
 
 pub fn Raster.rows(self) -> List<Line> {

@@ -5,9 +5,6 @@ import ./edges { Piece }
 import ./probes
 import ./raster { Color, Raster }
 
-// How far to each side of an edge its colors are looked up, in dots.
-const reach = 0.001
-
 // Colors are looked up at about this many pieces of an outline's edges.
 const pieces_tried = 8
 
@@ -42,13 +39,6 @@ fn is_unprinted(shape: Shape, page: Page, picture: Raster) -> Bool {
   })
 }
 
-// Returns the points just to each side of a piece's middle.
-fn sides_of(piece: Piece) -> List<Point> {
-  step = piece.to - piece.from
-  aside = step.perpendicular() * (reach / step.length())
-  [piece.middle + aside, piece.middle - aside]
-}
-
 // A piece to look up. `is_inked` says that the dots around it all have its outline's color, and
 // otherwise none has.
 data Spot { piece: Piece, is_inked: Bool }
@@ -81,7 +71,7 @@ pub fn find(drawn: Drawing, picture: Raster) -> List<Area> {
     }
   }
 
-  points = spots.flat_map(((_, _, spot)) => sides_of(spot.piece))
+  points = spots.flat_map(((_, _, spot)) => spot.piece.sides())
   tops = probes.top_shapes(drawn.shapes, points)
   var lost = Set<(Size, Size)>(), seams = Map<Size, Area>()
   for at, (place, part, Spot { piece, is_inked }) in spots {

@@ -309,7 +309,8 @@ test "a shape that falls between the dots is found, however slim and wherever it
     ("0 0 6 4", "<path d='M1 1.2c0 .001 .01-.001 .01 0z'/>"),
     ("0 0 4.8 4", "<rect x='.1' width='.1' height='4'/>"),
   )
-  expect parse("<svg viewBox='{page}'>{shape}</svg>", card).between_dots().size == 1
+  drawn = parse("<svg viewBox='{page}'>{shape}</svg>", card)
+  expect drawn.between_dots(drawn.render(card)).size == 1
 }
 
 test "a page that would fall between the dots is refused" {
