@@ -700,3 +700,27 @@ test "a black speck on a black square isn't reported" with scenarios {
     expect run_command(twice_on_a6).stdout.ends_with(no_details)
   })
 }
+
+test "an overlap that no pitch allows is refused with no advice to try one" with scenarios {
+  with_tool(() => {
+    for radius in [10.0, 20.0, 30.0] {
+      circles = [radius, radius - 0.8].map(r => {
+        "M{52.5 - r} 74a{r} {r} 0 1 0 {2.0 * r} 0a{r} {r} 0 1 0 {-2.0 * r} 0z"
+      })
+
+      write_a6("{radius}", "<path fill-rule='evenodd' d='{circles.join("")}'/>")
+    }
+
+    outcome = run_command("10 20 30 --card 105x148 --line 0.25 --overlap 0.04 -o out")
+    expect outcome.exit_code == 2
+    expect outcome.stderr.ends_with("at most 0 mm. No --pitch was found that allows it\n")
+  })
+}
+
+test "a refused overlap is given a pitch that allows it" with scenarios {
+  with_blocks(() => {
+    command = "{blocks_a6} --overlap 0.2"
+    expect run_command(command).stderr.ends_with("at most 0.084 mm. Try --pitch 2.032\n")
+    expect run_command("{command} --pitch 2.032").stdout.contains("Frames:  a.svg, b.svg, c.svg\n")
+  })
+}

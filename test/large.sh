@@ -6,6 +6,12 @@ set -eu
 grep -qF 'Strips:  0.25 mm (6 dots at 600 dpi)' said
 grep -qF 'Details: none found' said
 
+# Its strips allow no overlap, but the pitch that the refusal names does, and drops no frame.
+"$PROGRAM" "$(dirname "$0")"/../examples/spiral/*.svg --card 120x120 --line 0.25 --overlap 0.04 --out card 2> said && exit 1
+pitch=$(sed -n 's/.*Try --pitch //p' said)
+"$PROGRAM" "$(dirname "$0")"/../examples/spiral/*.svg --card 120x120 --line 0.25 --overlap 0.04 --pitch "$pitch" --out card > said
+test "$(grep -c Dropped said)" = 0
+
 echo '<svg viewBox="0 0 9 9"><circle cx="3" cy="4" r="2"/></svg>' > left.svg
 echo '<svg viewBox="0 0 9 9"><circle cx="6" cy="4" r="2"/></svg>' > right.svg
 "$PROGRAM" left.svg right.svg --card 1000x1000 --dpi 10000 --line 0.001 --slide 1000 --out big > said
