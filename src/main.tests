@@ -724,3 +724,44 @@ test "a refused overlap is given a pitch that allows it" with scenarios {
     expect run_command("{command} --pitch 2.032").stdout.contains("Frames:  a.svg, b.svg, c.svg\n")
   })
 }
+
+// Returns how many frames a command keeps, or none if it's refused.
+fn frames_kept(command: Str) -> Int? {
+  listed = try run_command(command).stdout.cut_text("Frames:  ").1
+  listed.lines()[0].count(",") + 1
+}
+
+test "a pitch that a refusal names works, and if it names none, none keeps all the frames" (
+  seed: u32,
+  line: Few,
+  spare: Spare,
+) with scenarios {
+  var rng = random.new(seed)
+  film = crowded_film(seed, 2 + rng.below(3))
+    .map(((ink, blocks)) => { (ink, copy blocks[..rng.below(3)]) })
+
+  // The page has room for the overlay at some pitches, and not at others.
+  (slide, overlap) = (12 + rng.below(12), 1 + rng.below(2))
+  page: Text = each("", "--margin 0 --page {at_50_dpi(60 + rng.below(8))}x{at_50_dpi(33)}")
+  names = List.filled_by(film.size, frame => "f{frame}")
+  card = """
+    {names.join(" ")} --card {at_50_dpi(20)}x{at_50_dpi(9)} --dpi 50 --line {at_50_dpi(line)} -o out
+    """
+  lapped = "{card} --slide {at_50_dpi(slide)} --overlap {at_50_dpi(overlap)} {page}"
+  pitch = 2 * line + spare
+  scenarios.run(main, autostart: false, () => {
+    for at, (background, blocks) in film { write_file(names[at], file_of(background, blocks)) }
+    said = run_command("{lapped} --pitch {at_50_dpi(pitch)}").stderr
+    if not said.contains("--overlap would") { return }
+    if said.cut_text("Try --pitch ").1 is some(named) {
+      kept = frames_kept("{lapped} --pitch {named.trim()}") else 0
+      expect kept >= min(film.size, min(pitch, slide) / line)
+    } else {
+      // These strips are so narrow that the search tries every width.
+      expect said.ends_with(". No --pitch was found that allows it\n")
+      for strip in line..=min(slide, 20) / film.size {
+        expect frames_kept("{lapped} --pitch {at_50_dpi(strip * film.size)}") is none
+      }
+    }
+  })
+}
