@@ -1,7 +1,9 @@
 # Notes
 
 ## Open questions
-None.
+- **May the pitch that a refusal names keep more frames than the refused card did?** The ticket says
+  "as many". Here it may, if no pitch is found for the same frames. Otherwise a card that drops frames
+  would seldom get one, since a longer pitch goes to more frames before it goes to wider strips.
 
 ## Rules that must always hold
 1. Each strip shows exactly one of my frames, and the frames repeat in strict order.
@@ -24,6 +26,7 @@ None.
     as the bars overlap, to the left or the right.
 12. The strips, the picture, the pitch and the overlay's size don't depend on `--overlap`. With 0,
     every sheet and report is as it is without it.
+13. A pitch that a refusal names works when I use it, and keeps at least as many frames.
 
 ## Other rules
 - Frames are dropped when one strip of each, at the printer's finest line, won't fit in the widest
@@ -77,7 +80,8 @@ None.
 - In the preview, a bar's edge that falls within a pixel is blended, so that the card dims evenly.
 - The report's Overlay line gives a slit between two bars, and a bar between two slits.
 - An overlap that leaves a slit closed or finer than the printer's line is refused. The refusal gives
-  the most that these strips allow.
+  the most that these strips allow, and the first pitch that's found to allow it all. That's just
+  long enough for its strips, to a thousandth of a millimeter, and may be shorter than the one given.
 - A detail that only the wider bars hide is reported and ringed too.
 - If the card is a whole number of pitches wide, the overlay ends at its right edge when it's shut.
   Mounted too far left, it leaves that much of the last strip bare beside it, with or without overlap.

@@ -45,6 +45,10 @@ fn Request.max_pitch(self, card: Card) -> Size {
   min(wanted, min(@slide.dots_within(@dpi), card.width))
 }
 
+fn Request.limits(self) -> Limits {
+  Limits { line: @line.dots_to_cover(@dpi), noticeable: noticeable.dots_to_cover(@dpi) }
+}
+
 // Says that one strip of each of so many frames fits, at the printer's finest line. This restates
 // the limits for the claims, in 25,400ths of a dot, and shares no code with `max_pitch`.
 spec fn has_room(request: Request, frames: Int) -> Bool {
@@ -60,8 +64,8 @@ spec fn has_room(request: Request, frames: Int) -> Bool {
 }
 
 // The overlap would leave the slits closed, or finer than the printer's line. The strips that were
-// picked are `strip` dots wide, and allow an overlap of `most` microns.
-pub data TooMuchOverlap { strip: Dots, most: Int }
+// picked are `strip` dots wide, hold so many `frames` and allow an overlap of `most` microns.
+pub data TooMuchOverlap { strip: Dots, frames: FrameCount, most: Int }
 
 // Says that a strip's slit is at least the printer's line, with an overlap of so many microns.
 spec fn leaves_a_line(request: Request, strip: Int, overlap: Int) -> Bool {
@@ -80,6 +84,7 @@ fn Request.overlapped(self, stripes: Stripes) -> Stripes {
   // A refusal gives the very most that would do.
   claim if fails TooMuchOverlap(found) {
     found.strip == stripes.strip
+      and found.frames == stripes.frames
       and leaves_a_line(self, stripes.strip, found.most)
       and not leaves_a_line(self, stripes.strip, found.most + 1)
   }
@@ -87,7 +92,11 @@ fn Request.overlapped(self, stripes: Stripes) -> Stripes {
   overlap = @overlap.dots_to_cover(@dpi)
   most = (stripes.strip - @line.dots_to_cover(@dpi)) / 2
   if overlap > most {
-    fail TooMuchOverlap { strip: stripes.strip, most: units.microns_within(most, @dpi) }
+    fail TooMuchOverlap {
+      strip: stripes.strip,
+      frames: stripes.frames,
+      most: units.microns_within(most, @dpi),
+    }
   }
 
   Stripes { ..stripes, overlap }
@@ -117,6 +126,37 @@ fn best_trial(choices: [Stripes], rows: [Rows]) -> Trial {
   }
 
   best
+}
+
+// Returns patterns that allow the overlap, and that would be picked if they just filled the pitch,
+// since no finer strips lose less. They come finest first, with `fewest` frames and then with as
+// many as any pitch has room for.
+pub fn promising_stripes(
+  request: Request,
+  drawings: [Drawing],
+  fewest: FrameCount,
+) -> List<Stripes> {
+  (card, limits) = (request.card(), request.limits())
+  longest = Request { ..request, pitch: request.slide }.max_pitch(card)
+  most = min(drawings.size, longest / limits.line)
+  needed = limits.line + 2 * request.overlap.dots_to_cover(request.dpi)
+  given = drawings.map(drawing => drawing.render(card))
+  differences = Differences(given)
+  var found = List<Stripes>()
+  for count in Set.of([fewest, most]) {
+    // A pitch with room for one more frame would be given it.
+    max_pitch = if count == most { longest } else { (count + 1) * limits.line - 1 }
+    if count * needed > max_pitch { continue }
+    rows = cut_to(count, copy differences).kept.map(frame => Rows(given[frame], limits))
+    var least = Int.max_value()
+    for stripes in candidates(count, request.line, request.dpi, max_pitch, max_pitch).reversed() {
+      lost = Trial(stripes, rows).dots_lost
+      if lost <= least and stripes.strip >= needed { found.push(stripes) }
+      least = min(least, lost)
+    }
+  }
+
+  found
 }
 
 // Returns all that a frame loses, largest first. A speck that's found in two ways is listed once.
@@ -227,10 +267,7 @@ pub fn Design.new(request: Request, drawings: [Drawing]) -> Design {
   reel = cut_to(widest.frames, Differences(given))
   frames = reel.kept.map(frame => given[frame])
 
-  limits = Limits {
-    line: request.line.dots_to_cover(request.dpi),
-    noticeable: noticeable.dots_to_cover(request.dpi),
-  }
+  limits = request.limits()
 
   // The strips are picked as if there were no overlap, but wider bars can hide more details.
   rows = frames.map(frame => Rows(frame, limits))

@@ -4,6 +4,7 @@ import file_changes
 import io
 import scan
 import system
+import ./advice
 import ./design { Design, Request, TooMuchOverlap, Unworkable }
 import ./drawing { Drawing }
 import ./layout { Batch, Copies, NoRoom }
@@ -126,7 +127,12 @@ fn run(options: Options) {
   }
 
   card = request.card()
-  design = Design(request, options.frames.map(file => read_frame(file, card)))
+  drawings = options.frames.map(file => read_frame(file, card))
+  design = Design(request, drawings) catch TooMuchOverlap(found) {
+    pitch = advice.find_pitch(request, drawings, options.batch(), found.frames)
+    fail Failure.bad_input(report.too_much_overlap(found, pitch))
+  }
+
   pages = options.batch().map(batch => sheets.lay_out(design, batch))
   (picture, overlay) = match pages {
     some(laid) => (sheets.picture_page(design, laid), sheets.overlay_page(design, laid))
@@ -156,7 +162,6 @@ fn main() -> u8 {
   run(options) catch e {
     return match e {
       Unworkable(reason) => report_error(2, reason.message)
-      TooMuchOverlap(found) => report_error(2, report.too_much_overlap(found))
       NoRoom(needed) => report_error(2, report.no_room(needed))
       Failure(:bad_input(message)) => report_error(2, message)
       Failure(:write_failed(message)) => report_error(3, message)

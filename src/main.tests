@@ -720,8 +720,8 @@ test "an overlap that no pitch allows is refused with no advice to try one" with
 test "a refused overlap is given a pitch that allows it" with scenarios {
   with_blocks(() => {
     command = "{blocks_a6} --overlap 0.2"
-    expect run_command(command).stderr.ends_with("at most 0.084 mm. Try --pitch 2.032\n")
-    expect run_command("{command} --pitch 2.032").stdout.contains("Frames:  a.svg, b.svg, c.svg\n")
+    expect run_command(command).stderr.ends_with("at most 0.084 mm. Try --pitch 2.159\n")
+    expect run_command("{command} --pitch 2.159").stdout.contains("Frames:  a.svg, b.svg, c.svg\n")
   })
 }
 

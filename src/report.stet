@@ -3,7 +3,7 @@ import printf
 import ./design { Design, TooMuchOverlap }
 import ./details { Detail }
 import ./layout { Grid, Layout, NoRoom }
-import ./units { Microns }
+import ./units { Length, Microns }
 
 const details_per_frame = 5
 
@@ -76,10 +76,11 @@ pub fn no_room(needed: NoRoom) -> Text {
   "{problem}, which is more than --page takes, so try a smaller --card, --slide or --margin"
 }
 
-// Says how much overlap would do, written as `--overlap` takes it.
-pub fn too_much_overlap(found: TooMuchOverlap) -> Text {
+// Says how much overlap would do, and any pitch that allows it all, written as the options take
+// them.
+pub fn too_much_overlap(found: TooMuchOverlap, pitch: Length?) -> Text {
   problem = "--overlap would leave the slits closed, or finer than --line"
   (strip, most) = (found.strip.with_noun("dot", "dots"), units.microns_text(found.most))
-  advice = "For wider strips, try a larger --pitch or fewer frames"
+  advice = pitch.map(named => "Try --pitch {named}") else "No --pitch was found that allows it"
   "{problem}. Strips of {strip} allow at most {most} mm. {advice}"
 }

@@ -1,12 +1,12 @@
 // Writes the SVG files. Their unit is the printer's dot, so every edge is a whole number. They hold
 // nothing of the input but numbers, so there's nothing to escape.
-import ./design { Design }
+import ./design { Design, Request }
 import ./drawing { Area }
 import ./layout { Batch, Grid, Layout, Piece }
 import ./marks
 import ./raster { Color, Raster }
-import ./stripes { Span }
-import ./units { Dpi, PageSize }
+import ./stripes { Span, Stripes }
+import ./units { Card, Dpi, PageSize }
 
 // What the card lies on, in the files that are meant for a screen.
 const backdrop: Color = 0xe6dcc8
@@ -53,13 +53,15 @@ pub fn picture(design: Design) -> Text {
 }
 
 // The bars that start off to the left of the card, so that it's covered all through the slide.
-fn spare_bars(design: Design) -> Int {
-  design.request.slide.dots_to_cover(design.request.dpi).ceil_div(design.stripes.pitch())
+fn spare_bars(request: Request, stripes: Stripes) -> Int {
+  request.slide.dots_to_cover(request.dpi).ceil_div(stripes.pitch())
 }
 
-fn bar_count(design: Design) -> Int {
-  design.card.width.ceil_div(design.stripes.pitch()) + spare_bars(design)
+fn bars_needed(request: Request, card: Card, stripes: Stripes) -> Int {
+  card.width.ceil_div(stripes.pitch()) + spare_bars(request, stripes)
 }
+
+fn bar_count(design: Design) -> Int { bars_needed(design.request, design.card, design.stripes) }
 
 fn overlay_width(design: Design) -> Int { bar_count(design) * design.stripes.pitch() }
 
@@ -81,7 +83,7 @@ fn travel(design: Design) -> Travel {
   claim result.shut * 25_400 + slide <= 0
   claim result.shut + overlay_width(design) >= design.card.width
 
-  shut = -spare_bars(design) * design.stripes.pitch()
+  shut = -spare_bars(design.request, design.stripes) * design.stripes.pitch()
   steps = design.request.slide.dots_within(design.request.dpi) / design.stripes.strip
   Travel { shut, open: shut + steps * design.stripes.strip }
 }
@@ -128,7 +130,7 @@ pub proof fn slits_show_one_frame(design: Design, steps: Size, off: Int, column:
   prove place <= 0
   prove 0 <= column - place - index * pattern.pitch() < pattern.strip
 
-  spec round = index - spare_bars(design) + steps / pattern.frames
+  spec round = index - spare_bars(design.request, design.stripes) + steps / pattern.frames
   stripes.strips_repeat_in_order(pattern, round, steps % pattern.frames, column)
 }
 
@@ -159,6 +161,16 @@ pub fn lay_out(design: Design, batch: Batch) -> Layout {
 
   dpi = design.request.dpi
   Layout(batch, dpi, Piece(design.card, design.request.line, dpi), overlay_width(design))
+}
+
+// Returns whether a card with these stripes would fit on the pages, without making it.
+pub fn fits(request: Request, card: Card, stripes: Stripes, batch: Batch) -> Bool {
+  width = bars_needed(request, card, stripes) * stripes.pitch()
+  _ = Layout(batch, request.dpi, Piece(card, request.line, request.dpi), width) catch _ {
+    return false
+  }
+
+  true
 }
 
 // Wraps a page of pieces. The piece is written once, since it may be large and have a thousand

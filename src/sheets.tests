@@ -58,7 +58,7 @@ test "the printed overlay shows each frame of the printed picture in turn" (
   expect slit * 100 >= line
 
   kept = made.reel.kept
-  start = spare_bars(made) * slit * kept.size
+  start = spare_bars(made.request, made.stripes) * slit * kept.size
   for step in 0..=20 / slit {
     wanted = to_rows(drawings[kept[step % kept.size]].render(card))
     for y in 0..card.height {

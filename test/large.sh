@@ -23,6 +23,10 @@ grep -qF 'viewBox="0 0 393700 393700"' big/picture.svg
 cmp big/picture.svg lapped/picture.svg
 grep -qF 'd="M1231 0h4918v393700h-4918zM6151 0h4918v' lapped/overlay.svg
 
+# Any more is refused, and the search for a pitch goes through every width of strip that it tries.
+"$PROGRAM" left.svg right.svg --card 1000x1000 --dpi 10000 --line 0.001 --slide 1000 --overlap 3.2 --out lapped 2> said && exit 1
+grep -qF 'at most 3.121 mm. Try --pitch' said
+
 # The most copies, on the largest page. The piece is written once, and not a thousand times.
 "$PROGRAM" left.svg right.svg --card 18x18 --dpi 10000 --line 0.001 --slide 1 --page 1000x1000 --copies 1000 --out many > said
 grep -qF '1 of picture.svg (1000 to a page) and 2 of overlay.svg (992 to a page)' said
