@@ -1,40 +1,56 @@
 # Notes
 
-## Open questions
-- **May the pitch that a refusal names keep more frames than the refused card did?** The ticket says
-  "as many". Here it may, if no pitch is found for the same frames. Otherwise a card that drops frames
-  would seldom get one, since a longer pitch goes to more frames before it goes to wider strips.
-
 ## Rules that must always hold
 1. Each strip shows exactly one of my frames, and the frames repeat in strict order.
 2. Every strip is the same whole number of printer dots wide, even at the card's edge.
-3. No strip, slit or bar is finer than my printer's finest line.
-4. The overlay shows one frame at a time, with a slit over the middle of each of its strips, and
-   sliding it shows the next.
+3. No strip, slit, bar or mark is finer than my printer's finest line.
+4. The overlay has a slit over the middle of each of one frame's strips, and sliding it shows the next
+   frame. Through the slits I see just one frame, even when the overlay is off that frame's place by
+   as much as the bars overlap, to the left or the right.
 5. No frame is dropped if there's room for it. The one most like its neighbors goes first, and the
    rest stay in my order. Frames that are all equally alike are thinned along the whole motion.
 6. A shape never vanishes from a frame without my being told, and one that prints whole is never
    reported as lost.
 7. My frames' files are never written over.
-8. Every piece on a page is, dot for dot, the one that I get without `--page`, and starts on a whole
-   dot. The strips, frames, preview and details don't depend on the page.
-9. Nothing is printed in the margin, no piece or mark lies on another piece, and no mark is finer
-   than my printer's line.
+8. Each piece on a page is, dot for dot, my card's picture or overlay, and starts on a whole dot. The
+   strips, frames, preview and details don't depend on the page.
+9. Nothing is printed in the margin, and no piece or mark lies on another piece.
 10. The picture's page and the overlay's lie the same way. Printed from a browser with its default
     settings, an A4 or Letter page is one sheet, within a thousandth of true size.
-11. Through the slits I see just one frame, even when the overlay is off that frame's place by as much
-    as the bars overlap, to the left or the right.
-12. The strips, the picture, the pitch and the overlay's size don't depend on `--overlap`. With 0,
-    every sheet and report is as it is without it.
-13. A pitch that a refusal names works when I use it, and keeps at least as many frames.
+11. The strips, the picture, the pitch and the overlay's size don't depend on `--overlap`.
+12. A pitch that a refusal names works when I use it. It keeps at least as many frames as the refused
+    card did, and may keep more.
 
 ## Other rules
-- Frames are dropped when one strip of each, at the printer's finest line, won't fit in the widest
-  pitch. That's a fortieth of the card's width unless `--pitch` says otherwise, and never more than
-  the overlay slides.
+- A slit and a bar together never take up more than the overlay slides, even if that costs frames.
 - The first and last frames are neighbors, so either of them can be dropped.
 - Two frames differ by their red, green and blue, summed over every dot. How unlike its neighbors a
   frame is, is the sum of its differences from the two of them.
+- Widths of strip are compared by the number of dots in the details that they'd lose with no overlap.
+- What's left at the card's right edge after the last whole strip stays blank.
+- Lengths go up to 1000 mm, in steps of a thousandth.
+- A run replaces the four sheets in its folder. All are written before any is put in place, so a full
+  disk leaves the old set. A kill can leave hidden, unfinished copies, which the next run clears.
+  They're put in place one after another, so a kill in that instant can leave old sheets beside new.
+- The exit code is 2 for a bad option or frame, and 3 if the sheets can't be saved.
+
+### Reading frames
+- White is bare paper. What's off a frame's page, or hidden in its file, isn't printed. A page that
+  would be thinner than a dot is refused.
+- A tag is SVG if its namespace is, whatever its prefix, or if it has none. Other tags are an
+  editor's data, and are passed over.
+- A frame is refused if it has a script, an animation, default attributes, an entity that isn't
+  plain text, an attribute given twice or a second drawing.
+- A style is read as CSS is. It's refused if it can't be read, or has a property that's neither
+  drawn nor known to leave solid fills alone, such as `r`, `translate` or a colored background.
+- A `width` or `height` of `100%` in the page's own style counts in place of that attribute. If
+  there's no viewBox, the attributes still give the drawing's size. Any other size in a style is
+  refused.
+- A transform on the page itself is accepted if it changes nothing. In a style, a transform may only
+  have `matrix` and `scale`, with commas.
+
+### Lost details
+- Lost details are warnings. They aren't thickened or erased, and the run still succeeds.
 - A detail is lost where it's less than a finest line tall, and where no slit shows a finest line's
   width of what's tall enough, with the overlay at its frame's place. Gaps between shapes count, but
   bare paper at the card's edge doesn't. Lost dots of one color that touch are one detail.
@@ -51,38 +67,14 @@
   printed nowhere about it.
 - A slanted line is measured along the printer's rows and columns. So with `--line 0.25`, a straight
   diagonal of 0.2 mm can go unreported.
-- Widths of strip are compared by the number of dots in the details that they'd lose with no overlap.
-- Lost details are warnings. They aren't thickened or erased, and the run still succeeds.
-- The card's size is rounded down to whole dots. What's left at its right edge after the last whole
-  strip stays blank.
-- White is bare paper. What's off a frame's page, or hidden in its file, isn't printed. A page that
-  would be thinner than a dot is refused.
-- A tag is SVG if its namespace is, whatever its prefix, or if it has none. Other tags are an
-  editor's data, and are passed over.
-- A frame is refused if it has a script, an animation, default attributes, an entity that isn't
-  plain text, an attribute given twice or a second drawing.
-- A style is read as CSS is. It's refused if it can't be read, or has a property that's neither
-  drawn nor known to leave solid fills alone, such as `r`, `translate` or a colored background.
-- The page's own style may set `width` or `height` to `100%`, which then counts in place of that
-  attribute. If there's no viewBox, the attributes still give the drawing's size. Any other size in a
-  style is refused.
-- A transform on the page itself is refused, unless it changes nothing. In a style, a transform may
-  only have `matrix` and `scale`, with commas.
-- Lengths go up to 1000 mm, in steps of a thousandth.
-- A run replaces the four sheets in its folder. All are written before any is put in place, so a full
-  disk leaves the old set. A kill can leave hidden, unfinished copies, which the next run clears.
-  They're put in place one after another, so a kill in that instant can leave old sheets beside new.
-- The exit code is 2 for a bad option or frame, and 3 if the sheets can't be saved.
 
 ### With `--overlap`
-- The overlap is rounded up to whole dots. Each bar grows by that much on both sides, but not past the
-  overlay's edge, in overlay.svg, in an overlay's bands and in the preview.
+- The bars grow in overlay.svg, in an overlay's bands and in the preview, but not past the overlay's
+  edge.
 - In the preview, a bar's edge that falls within a pixel is blended, so that the card dims evenly.
 - The report's Overlay line gives a slit between two bars, and a bar between two slits.
-- An overlap that leaves a slit closed or finer than the printer's line is refused. The refusal gives
-  the most that these strips allow, and the first pitch that's found to allow it all. That's just
-  long enough for its strips, to a thousandth of a millimeter, and may be shorter than the one given.
-- A detail that only the wider bars hide is reported and ringed too.
+- The pitch that a refusal names is the first that's found to allow the whole overlap. It's just long
+  enough for its strips, to a thousandth of a millimeter, and may be shorter than the one given.
 - If the card is a whole number of pitches wide, the overlay ends at its right edge when it's shut.
   Mounted too far left, it leaves that much of the last strip bare beside it, with or without overlap.
 
