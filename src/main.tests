@@ -765,3 +765,124 @@ test "a pitch that a refusal names works, and if it names none, none keeps all t
     }
   })
 }
+
+const card_60x40 = "--card 60x40 --dpi 254 --line 0.5 -o out"
+
+// Writes a frame of rectangles for that card, each as its x, y, width and height in millimeters.
+fn write_60x40(name: Str, rectangles: [(F64, F64, F64, F64)]) {
+  body = rectangles.map(((x, y, width, height)) => {
+    "<rect x='{x}' y='{y}' width='{width}' height='{height}'/>"
+  })
+
+  write_file(name, "<svg viewBox='0 0 60 40'>\n{body.join("")}\n</svg>\n")
+}
+
+test "the report gives each lost detail's size, place and cause" with scenarios {
+  with_tool(() => {
+    write_60x40("a.svg", [(30.0, 5.0, 20.0, 20.0), (10.0, 30.0, 20.0, 0.3), (2.0, 10.0, 1.0, 10.0)])
+    write_60x40("b.svg", [(25.0, 10.0, 15.0, 15.0)])
+    write_60x40("c.svg", [(40.0, 10.0, 15.0, 15.0)])
+    expect run_command("a.svg b.svg c.svg {card_60x40} --pitch 1.5") == CommandResult {
+      stdout: """
+        Strips:  0.5 mm (5 dots at 254 dpi)
+        Overlay: 0.5 mm slits and 1 mm bars, which play every frame in 1.5 mm
+        Frames:  a.svg, b.svg, c.svg
+        Details: 2 too narrow to survive, ringed in details.svg
+          a.svg: 1 x 10 mm at 2 across, 10 down hides behind a bar
+          a.svg: 20 x 0.3 mm at 10 across, 30 down is finer than the printer's line
+
+        """,
+    }
+  })
+}
+
+test "the report lists equal details from left to right, and counts those after the fifth"
+    with scenarios {
+  with_tool(() => {
+    write_60x40("a.svg", [(10.0, 10.0, 15.0, 15.0)])
+    write_60x40("b.svg", List.filled_by(7, at => (F64(35 - 5 * at), 5.0, 0.3, 0.3)))
+    write_60x40("c.svg", [(40.0, 10.0, 15.0, 15.0)])
+    expect run_command("a.svg b.svg c.svg {card_60x40} --pitch 1.5") == CommandResult {
+      stdout: """
+        Strips:  0.5 mm (5 dots at 254 dpi)
+        Overlay: 0.5 mm slits and 1 mm bars, which play every frame in 1.5 mm
+        Frames:  a.svg, b.svg, c.svg
+        Details: 7 too narrow to survive, ringed in details.svg
+          b.svg: 0.3 x 0.3 mm at 5 across, 5 down is finer than the printer's line
+          b.svg: 0.3 x 0.3 mm at 10 across, 5 down is finer than the printer's line
+          b.svg: 0.3 x 0.3 mm at 15 across, 5 down is finer than the printer's line
+          b.svg: 0.3 x 0.3 mm at 20 across, 5 down is finer than the printer's line
+          b.svg: 0.3 x 0.3 mm at 25 across, 5 down is finer than the printer's line
+          b.svg: and 2 more
+
+        """,
+    }
+  })
+}
+
+// These frames are a blind that's drawn down by 5, 20, 22 and 38 mm.
+fn with_blinds(scene: fn()) {
+  with_tool(() => {
+    for (name, height) in [("a.svg", 5.0), ("b.svg", 20.0), ("c.svg", 22.0), ("d.svg", 38.0)] {
+      write_60x40(name, [(0.0, 0.0, 60.0, height)])
+    }
+
+    scene()
+  })
+}
+
+const blinds = "a.svg b.svg c.svg d.svg {card_60x40}"
+
+test "the report names the frame that a short slide leaves no room for" with scenarios {
+  with_blinds(() => {
+    expect run_command("{blinds} --pitch 3 --slide 1.5") == CommandResult {
+      stdout: """
+        Strips:  0.5 mm (5 dots at 254 dpi)
+        Overlay: 0.5 mm slits and 1 mm bars, which play every frame in 1.5 mm
+        Frames:  a.svg, c.svg, d.svg
+        Dropped: b.svg (--pitch and --slide leave room for 3)
+        Details: none found too narrow to survive
+
+        """,
+    }
+  })
+}
+
+test "the pitch that a refusal names may keep more frames than the refused card" with scenarios {
+  with_blinds(() => {
+    expect run_command("{blinds} --pitch 1.5").stdout.contains("Dropped: b.svg")
+    refused = run_command("{blinds} --pitch 1.5 --overlap 0.1")
+    expect refused.exit_code == 2 and refused.stdout == ""
+    expect refused.stderr.ends_with("Try --pitch 2.8\n")
+    expect run_command("{blinds} --pitch 2.8 --overlap 0.1") == CommandResult {
+      stdout: """
+        Strips:  0.7 mm (7 dots at 254 dpi)
+        Overlay: 0.5 mm slits and 2.3 mm bars, which play every frame in 2.8 mm
+        Frames:  a.svg, b.svg, c.svg, d.svg
+        Details: none found too narrow to survive
+
+        """,
+    }
+  })
+}
+
+test "a run that fails for a frame or a folder saves no sheet, and leaves the given files alone"
+    with scenarios {
+  square = drawing_of("<rect width='5' height='5'/>")
+  stroked = drawing_of("\n<circle r='5' stroke='red'/>")
+  (second, name, text, exit_code, message): (Str, Str, Text, Int, Str) = each(
+    ("b.svg", "b.svg", stroked, 2, "b.svg:2:1: strokes"),
+    ("out/picture.svg", "out/picture.svg", square, 2, "would replace"),
+    ("b", "out", "This is a file, not a folder.\n", 3, "out: it isn't a folder"),
+  )
+  with_tool(() => {
+    write_file(name, text)
+    given = ["a", second, name].map(file => read_file(file))
+    before = saved_sheets()
+    outcome = run_command("a {second} {card_60x40}")
+    expect outcome.exit_code == exit_code and outcome.stdout == ""
+    expect outcome.stderr.contains(message)
+    expect saved_sheets() == before
+    expect ["a", second, name].map(file => read_file(file)) == given
+  })
+}
