@@ -6,7 +6,7 @@ import ./raster { Raster }
 import ./reel { Differences, Reel, cut_to, measures }
 import ./slivers
 import ./stripes { FrameCount, Stripes, candidates }
-import ./units { Card, CardSize, Dots, Dpi, Length, Margin }
+import ./units { Card, CardSize, Dots, Dpi, Length, LengthOrZero }
 
 // `pitch` is the most that a slit and a bar may take up, and `slide` is how far the overlay moves.
 // Each bar grows by `overlap` on both sides.
@@ -16,7 +16,7 @@ pub data Request {
   dpi: Dpi,
   pitch: Length?,
   slide: Length,
-  overlap: Margin = Margin { length: none },
+  overlap: LengthOrZero = LengthOrZero { microns: 0 },
 }
 
 // Unless a pitch is given, these set it by the number of slits across the card. Curves look smooth
@@ -76,7 +76,7 @@ spec fn leaves_a_line(request: Request, strip: Int, overlap: Int) -> Bool {
 // Returns the same strips, with the bars overlapping them as far as was asked.
 fn Request.overlapped(self, stripes: Stripes) -> Stripes {
   require stripes.strip >= @line.dots_to_cover(@dpi)
-  claim succeeds == leaves_a_line(self, stripes.strip, @overlap.length?.microns else 0)
+  claim succeeds == leaves_a_line(self, stripes.strip, @overlap.microns)
   claim if succeeds {
     result.strip == stripes.strip and result.frames == stripes.frames
   }
@@ -191,9 +191,7 @@ pub type Design {
   claim @stripes.strip * 25_400 >= @request.line.microns * @request.dpi
 
   // The overlap is rounded up to whole dots, and leaves no slit finer than the printer's line.
-  claim 0
-    <= @stripes.overlap * 25_400 - (@request.overlap.length?.microns else 0) * @request.dpi
-    < 25_400
+  claim 0 <= @stripes.overlap * 25_400 - @request.overlap.microns * @request.dpi < 25_400
   claim (@stripes.strip - 2 * @stripes.overlap) * 25_400 >= @request.line.microns * @request.dpi
 
   // The card is the size that was asked for, rounded down to whole dots.
@@ -228,7 +226,7 @@ pub fn Design.new(request: Request, drawings: [Drawing]) -> Design {
     == (request.size.height.microns * request.dpi >= 25_400 and has_room(request, 2))
   claim if fails TooMuchOverlap(found) {
     leaves_a_line(request, found.strip, 0)
-      and not leaves_a_line(request, found.strip, request.overlap.length?.microns else 0)
+      and not leaves_a_line(request, found.strip, request.overlap.microns)
   }
 
   // The picture spans the card, short of less than a strip.

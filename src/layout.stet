@@ -1,12 +1,12 @@
 // Lays a batch of cards out on pages. Places are in dots from the page's top left corner.
 import ./drawing { Area }
 import ./stripes { Span }
-import ./units { Card, Dots, Dpi, Length, Margin, PageSize, SheetDots }
+import ./units { Card, Dots, Dpi, Length, LengthOrZero, PageSize, SheetDots }
 
 pub type Copies = Int where 1 <= it <= 1000
 
 // What the card maker prints on, and how many cards she's making.
-pub data Batch { page: PageSize, margin: Margin, copies: Copies }
+pub data Batch { page: PageSize, margin: LengthOrZero, copies: Copies }
 
 fn Batch.turned(self) -> Batch {
   Batch { ..self, page: PageSize { width: @page.height, height: @page.width } }
@@ -34,9 +34,7 @@ fn Piece.bordered_width(self) -> Int { @width + 4 * @step }
 fn Piece.bordered_height(self) -> Int { @height + 4 * @step }
 
 // These restate the layout for the claims, and share no code with it.
-spec fn margin_of(batch: Batch, dpi: Int) -> Int {
-  if batch.margin.length is some(length) { (length.microns * dpi).ceil_div(25_400) } else { 0 }
-}
+spec fn margin_of(batch: Batch, dpi: Int) -> Int { (batch.margin.microns * dpi).ceil_div(25_400) }
 
 // How many pieces of one size fit along a side of the page, which is given in microns.
 spec fn room_along(side: Int, size: Int, step: Int, margin: Int, dpi: Int) -> Int {
@@ -95,10 +93,15 @@ fn Grid.fill(batch: Batch, dpi: Dpi, piece: Piece) -> Grid? {
 }
 
 // Says that a span and a border on each side of it are on the page, and clear of both margins.
-spec fn is_printable(span: Span, border: Int, side: Length, margin: Margin, dpi: Int) -> Bool {
-  edge = margin.length?.microns else 0
-  (span.start - border) * 25_400 >= edge * dpi
-    and (span.end + border) * 25_400 <= (side.microns - edge) * dpi
+spec fn is_printable(
+  span: Span,
+  border: Int,
+  side: Length,
+  margin: LengthOrZero,
+  dpi: Int,
+) -> Bool {
+  (span.start - border) * 25_400 >= margin.microns * dpi
+    and (span.end + border) * 25_400 <= (side.microns - margin.microns) * dpi
 }
 
 // Returns where one of the pieces lies, without its border.

@@ -5,7 +5,7 @@ fn millimeters(count: Int) -> Length { Length { microns: count * 1000 } }
 fn batch_of(page: Str, margin: Str, copies: Copies) -> Batch {
   Batch {
     page: PageSize.read(page) else panic("that's a page"),
-    margin: Margin.read(margin) else panic("that's a margin"),
+    margin: LengthOrZero.read(margin) else panic("that's a margin"),
     copies,
   }
 }
@@ -56,7 +56,7 @@ test "a page is refused if it's a micron short, or if its margins overlap" {
 // The model sets pieces down one at a time, and tests each against the lengths that were given.
 fn model_corners(batch: Batch, dpi: Dpi, piece: Piece) -> List<(Int, Int)> {
   var margin = 0
-  while margin * 25_400 < (batch.margin.length?.microns else 0) * dpi { margin += 1 }
+  while margin * 25_400 < batch.margin.microns * dpi { margin += 1 }
 
   border = 2 * piece.step
   var found = List<(Int, Int)>(), y = margin + border
@@ -117,7 +117,7 @@ test "a layout is what the model says, on any printer" (seed: u32, dpi: Dpi) {
     picture = Piece(card, line, dpi)
     batch = Batch {
       page: PageSize { width, height },
-      margin: Margin { length: if rng.below(4) == 0 { none } else { margin } },
+      margin: LengthOrZero { microns: if rng.below(4) == 0 { 0 } else { margin.microns } },
       copies: 1 + rng.below(if rng.below(2) == 0 { 12 } else { 1000 }),
     }
 

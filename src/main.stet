@@ -12,7 +12,7 @@ import ./report
 import ./sheets
 import ./stripes { FrameCount }
 import ./svg/frame
-import ./units { Card, CardSize, Dpi, Length, Margin, PageSize }
+import ./units { Card, CardSize, Dpi, Length, LengthOrZero, PageSize }
 
 type FrameFiles = List<cli.File>
   where FrameCount.of(it.size) is not none, "needs from 2 to 400,000 files"
@@ -30,11 +30,11 @@ data Options {
   pitch: Length?,
   slide: Length = Length { microns: 10_000 },  // how far the overlay moves as the card opens
   // how far each bar grows on both sides, to stop ghosting
-  overlap: Margin = Margin { length: none },
+  overlap: LengthOrZero = LengthOrZero { microns: 0 },
   // lay the sheets out on A4, Letter or WxH pages, with marks to cut and line up by
   page: PageSize?,
-  margin: Margin?,  // the edge of the page that the printer can't reach (default: 5)
-  copies: Copies?,  // how many cards to make, or one if left out
+  margin: LengthOrZero?,  // the edge of the page that the printer can't reach (default: 5)
+  copies: Copies?,        // how many cards to make, or one if left out
 } where page is not none or (margin is none and copies is none), "--margin and --copies need --page"
 
 Options is cli.Cli {
@@ -49,7 +49,7 @@ Options is cli.Cli {
   margin as "--margin MM"
 }
 
-const default_margin = Margin { length: Length { microns: 5000 } }
+const default_margin = LengthOrZero { microns: 5000 }
 
 fn Options.batch(self) -> Batch? {
   Batch { page: try @page, margin: @margin else default_margin, copies: @copies else 1 }

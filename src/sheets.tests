@@ -297,7 +297,7 @@ test "a page has the very pieces that are printed without one, and their marks" 
   made = coarse_design(triangles, line, extra_pitch)
   pages = lay_out(made, Batch {
     page: PageSize { width: at_25_dpi(170), height: at_25_dpi(75) },
-    margin: units.Margin { length: if margin == 0 { none } else { at_25_dpi(margin) } },
+    margin: units.LengthOrZero { microns: margin * at_25_dpi(1).microns },
     copies: 1 + extra_copies,
   })
 
@@ -316,7 +316,7 @@ test "a page has the very pieces that are printed without one, and their marks" 
 fn marked_pair(made: Design, step: Int) -> (List<Text>, List<Text>) {
   (width, height) = (overlay_width(made) + 4 * step, card.height + 4 * step)
   page = PageSize { width: at_25_dpi(width), height: at_25_dpi(height) }
-  pages = lay_out(made, Batch { page, margin: units.Margin { length: none }, copies: 1 })
+  pages = lay_out(made, Batch { page, margin: units.LengthOrZero { microns: 0 }, copies: 1 })
   (printed_page(picture_page(made, pages)), printed_page(overlay_page(made, pages)))
 }
 
@@ -377,7 +377,7 @@ fn overlapping_design(
     dpi: 25,
     pitch: at_25_dpi(pitch),
     slide: at_25_dpi(pitch + extra_slide),
-    overlap: units.Margin { length: at_25_dpi(overlap) },
+    overlap: units.LengthOrZero { microns: at_25_dpi(overlap).microns },
   }
 
   whole = [vec2(0.0, 0.0), vec2(41.0, 0.0), vec2(41.0, 6.0), vec2(0.0, 6.0)]

@@ -17,9 +17,9 @@ pub data Length { microns: Microns }
 pub data CardSize { width: Length, height: Length }
 pub data PageSize { width: Length, height: Length }
 
-// An edge that's given up: of a page, where the printer can't reach, or of a strip, where a bar
-// overlaps it. There's no length if it's 0.
-pub data Margin { length: Length? }
+// A length that may also be 0, as a margin or an overlap may.
+pub data LengthOrZero { microns: MicronsOrZero }
+pub type MicronsOrZero = Int where 0 <= it <= 1_000_000
 
 type Millimeters = Decimal(3)
 
@@ -28,6 +28,9 @@ pub fn microns_text(microns: Int) -> Text {
   Millimeters.units(microns).text().without_trailing_zeros()
 }
 
+// Reads a number of millimeters, with or without its unit.
+fn read_microns(text: Str) -> Int? { Millimeters.read(text.trim_suffix("mm"))?.units }
+
 pub Length is Shown {
   fn text(self) -> Text { microns_text(@microns) }
 }
@@ -35,10 +38,7 @@ pub Length is Shown {
 pub Length is FromText {
   misfit = "must be from 0.001 to 1000 millimeters, with at most three decimal places"
 
-  fn read(text: Str) -> Length? {
-    millimeters = try Millimeters.read(text.trim_suffix("mm"))
-    Length { microns: try Microns.of(millimeters.units) }
-  }
+  fn read(text: Str) -> Length? { Length { microns: try Microns.of(try read_microns(text)) } }
 }
 
 pub CardSize is Shown {
@@ -72,16 +72,15 @@ pub PageSize is FromText {
   }
 }
 
-pub Margin is Shown {
-  fn text(self) -> Text { microns_text(@length?.microns else 0) }
+pub LengthOrZero is Shown {
+  fn text(self) -> Text { microns_text(@microns) }
 }
 
-pub Margin is FromText {
+pub LengthOrZero is FromText {
   misfit = "must be from 0 to 1000 millimeters, with at most three decimal places"
 
-  fn read(text: Str) -> Margin? {
-    if Millimeters.read(text.trim_suffix("mm"))?.units == 0 { return Margin { length: none } }
-    Margin { length: try Length.read(text) }
+  fn read(text: Str) -> LengthOrZero? {
+    LengthOrZero { microns: try MicronsOrZero.of(try read_microns(text)) }
   }
 }
 
@@ -92,7 +91,9 @@ pub fn Length.dots_to_cover(self, dpi: Dpi) -> Dots {
   (@microns * dpi).ceil_div(microns_per_inch)
 }
 
-pub fn Margin.dots_to_cover(self, dpi: Dpi) -> Size { @length?.dots_to_cover(dpi) else 0 }
+pub fn LengthOrZero.dots_to_cover(self, dpi: Dpi) -> Size {
+  (@microns * dpi).ceil_div(microns_per_inch)
+}
 
 // Returns the most whole dots that fit in this length.
 pub fn Length.dots_within(self, dpi: Dpi) -> Size {

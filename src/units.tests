@@ -16,9 +16,9 @@ test "a page's size is a name in any case, or is written like a card's" {
 }
 
 test "a margin is a length, or 0" {
-  expect Margin.read(each("0", "0.000mm")) == Margin { length: none }
-  expect Margin.read("5.001") == Margin { length: Length { microns: 5001 } }
-  expect Margin.read(each("", "-1", "0.0001", "1000.001")) is none
+  expect LengthOrZero.read(each("0", "0.000mm")) == LengthOrZero { microns: 0 }
+  expect LengthOrZero.read("5.001") == LengthOrZero { microns: 5001 }
+  expect LengthOrZero.read(each("", "-1", "0.0001", "1000.001")) is none
 }
 
 test "a line of exactly six dots takes six, and a micron more takes seven" {
