@@ -1,5 +1,5 @@
 import vectors { vec2 }
-import ./drawing { Outline, Page, Point, Shape }
+import ./drawing { Canvas, Outline, Point, Shape }
 import ./pen { Transform }
 import ./sketches { Ink, polygon }
 import ./svg/frame
@@ -35,7 +35,7 @@ fn shape(outline: Outline, ink: Ink) -> Shape {
 }
 
 fn lost_from(shapes: List<Shape>) -> List<Detail> {
-  drawn = Drawing { page: Page(vec2(0.0, 0.0), vec2(60.0, 60.0), request.card()), shapes }
+  drawn = Drawing { canvas: Canvas(vec2(0.0, 0.0), vec2(60.0, 60.0), request.card()), shapes }
   Design(request, [drawn, drawn]).lost[0]
 }
 

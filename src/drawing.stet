@@ -32,11 +32,12 @@ pub fn Area.nearby(self) -> List<Area> {
   })
 }
 
-// Where a frame's page lies on the card: its corners, and the dots between them.
-pub type Page { low: Point, high: Point, pub readonly dots: Area }
+// Where a frame lies on the card: its corners, and the dots between them. To the card maker, this
+// is the page of the frame's file. In the code, a page is the paper that's printed on.
+pub type Canvas { low: Point, high: Point, pub readonly dots: Area }
 
-// Later shapes cover earlier ones. Only what's on the page shows.
-pub data Drawing { page: Page, shapes: List<Shape> }
+// Later shapes cover earlier ones. Only what's on the canvas shows.
+pub data Drawing { canvas: Canvas, shapes: List<Shape> }
 
 // Where an edge crosses the middle of a column. `y` is the first dot below it, and `turn` is 1 for
 // an edge that heads right, or else -1.
@@ -46,13 +47,13 @@ data Crossing { x: Int, y: Int, turn: Int }
 // errors would decide, and could give the dot to neither of two shapes that meet there.
 const center = vec2(0.5 + 1.0e-8, 0.5 + 0.987e-6)
 
-// These return the first dot whose center is at or past a coordinate, clipped to the page.
-fn first_column(x: F64, page: Span) -> Int {
-  (x - center.x).ceil().to_int_clamped(page.start, page.end)
+// These return the first dot whose center is at or past a coordinate, clipped to the canvas.
+fn first_column(x: F64, canvas: Span) -> Int {
+  (x - center.x).ceil().to_int_clamped(canvas.start, canvas.end)
 }
 
-fn first_row(y: F64, page: Span) -> Int {
-  (y - center.y).ceil().to_int_clamped(page.start, page.end)
+fn first_row(y: F64, canvas: Span) -> Int {
+  (y - center.y).ceil().to_int_clamped(canvas.start, canvas.end)
 }
 
 fn Area.part_between(self, low: Point, high: Point) -> Area {
@@ -62,25 +63,25 @@ fn Area.part_between(self, low: Point, high: Point) -> Area {
   }
 }
 
-pub fn Page.new(low: Point, high: Point, card: Card) -> Page {
+pub fn Canvas.new(low: Point, high: Point, card: Card) -> Canvas {
   (across, down) = (Span { start: 0, end: card.width }, Span { start: 0, end: card.height })
-  Page { low, high, dots: Area { across, down }.part_between(low, high) }
+  Canvas { low, high, dots: Area { across, down }.part_between(low, high) }
 }
 
-// Returns the page's dots that lie between two corners, or within `margin` of that.
-pub fn Page.dots_around(self, low: Point, high: Point, margin: F64) -> Area {
+// Returns the canvas's dots that lie between two corners, or within `margin` of that.
+pub fn Canvas.dots_around(self, low: Point, high: Point, margin: F64) -> Area {
   @dots.part_between(low - vec2(margin, margin), high + vec2(margin, margin))
 }
 
 // Returns the crossings column by column, from the top down.
-fn crossings(outlines: [Outline], page: Area) -> List<Crossing> {
+fn crossings(outlines: [Outline], canvas: Area) -> List<Crossing> {
   var found = List<Crossing>()
   for outline in outlines {
     for edge in outline {
-      columns = page.part_between(edge.from.min(edge.to), edge.from.max(edge.to)).across
+      columns = canvas.part_between(edge.from.min(edge.to), edge.from.max(edge.to)).across
       turn = if edge.from.x < edge.to.x { 1 } else { -1 }
       edge.trace(columns, center.x, (x, y) => {
-        found.push(Crossing { x, y: first_row(y, page.down), turn })
+        found.push(Crossing { x, y: first_row(y, canvas.down), turn })
       })
     }
   }
@@ -97,10 +98,10 @@ pub fn FillRule.is_inside(self, winding: Int) -> Bool {
 }
 
 // Visits each run of dots that the shape covers, with its column.
-fn Shape.for_each_run(self, page: Area, visit: fn(Int, Run)) {
+fn Shape.for_each_run(self, canvas: Area, visit: fn(Int, Run)) {
   // Outlines are closed, so the winding is back to 0 at the foot of each column.
   var winding = 0, start = 0
-  for crossing in crossings(@outlines, page) {
+  for crossing in crossings(@outlines, canvas) {
     if not @rule.is_inside(winding) { start = crossing.y }
     winding += crossing.turn
     if not @rule.is_inside(winding) and start < crossing.y {
@@ -112,7 +113,7 @@ fn Shape.for_each_run(self, page: Area, visit: fn(Int, Run)) {
 pub fn Drawing.render(self, card: Card) -> Raster {
   var picture = Raster.blank(card)
   for shape in @shapes {
-    shape.for_each_run(@page.dots, (x, run) => picture.columns[x].paint(run))
+    shape.for_each_run(@canvas.dots, (x, run) => picture.columns[x].paint(run))
   }
 
   picture
@@ -122,19 +123,19 @@ fn Shape.moved(self, place: fn(Point) -> Point) -> Shape {
   Shape { ..self, outlines: @outlines.map(outline => outline.map(edge => edge.moved(place))) }
 }
 
-// Returns the colors down the middle of each column, in `steps` for each dot, to the page's foot.
+// Returns the colors down the middle of each column, in `steps` for each dot, to the canvas's foot.
 pub fn Drawing.fine_columns(self, steps: Int) -> List<Line> {
   stretch = F64(steps)
-  reach = Span { start: 0, end: (@page.dots.down.end + 1) * steps }
+  reach = Span { start: 0, end: (@canvas.dots.down.end + 1) * steps }
   down = Span {
-    start: first_row(@page.low.y * stretch, reach),
-    end: first_row(@page.high.y * stretch, reach),
+    start: first_row(@canvas.low.y * stretch, reach),
+    end: first_row(@canvas.high.y * stretch, reach),
   }
 
-  var columns = List.filled(@page.dots.across.end, Line.blank(down.end))
+  var columns = List.filled(@canvas.dots.across.end, Line.blank(down.end))
   for shape in @shapes {
     stretched = shape.moved(point => vec2(point.x, point.y * stretch))
-    stretched.for_each_run(Area { ..@page.dots, down }, (x, run) => columns[x].paint(run))
+    stretched.for_each_run(Area { ..@canvas.dots, down }, (x, run) => columns[x].paint(run))
   }
 
   columns
@@ -144,15 +145,15 @@ fn transpose(point: Point) -> Point { vec2(point.y, point.x) }
 
 // Returns the drawing with its rows for columns.
 pub fn Drawing.transposed(self) -> Drawing {
-  dots = Area { across: @page.dots.down, down: @page.dots.across }
+  dots = Area { across: @canvas.dots.down, down: @canvas.dots.across }
   Drawing {
-    page: Page { low: transpose(@page.low), high: transpose(@page.high), dots },
+    canvas: Canvas { low: transpose(@canvas.low), high: transpose(@canvas.high), dots },
     shapes: @shapes.map(shape => shape.moved(transpose)),
   }
 }
 
-// Returns whether a straight edge comes onto the page, by more than a rounding error.
-fn Page.is_crossed(self, from: Point, to: Point) -> Bool {
+// Returns whether a straight edge comes onto the canvas, by more than a rounding error.
+fn Canvas.is_crossed(self, from: Point, to: Point) -> Bool {
   slack = vec2(1.0e-6, 1.0e-6)
   (low, high) = (@low + slack, @high - slack)
   overlap = from.max(to).min(high) - from.min(to).max(low)
@@ -162,7 +163,7 @@ fn Page.is_crossed(self, from: Point, to: Point) -> Bool {
   overlap.x >= 0.0 and overlap.y >= 0.0 and straddles
 }
 
-pub fn Page.has(self, point: Point) -> Bool { @is_crossed(point, point) }
+pub fn Canvas.has(self, point: Point) -> Bool { @is_crossed(point, point) }
 
 // Returns the corners of a box around an outline.
 pub fn corners(outline: Outline) -> (Point, Point)? {
@@ -176,25 +177,26 @@ pub fn corners(outline: Outline) -> (Point, Point)? {
   (low, high)
 }
 
-// Returns the dots around an outline, unless it's off the page or has no inside but for rounding.
-fn surroundings(outline: Outline, page: Page) -> Area? {
+// Returns the dots around an outline, unless it's off the canvas or has no inside but for rounding.
+fn surroundings(outline: Outline, canvas: Canvas) -> Area? {
   (low, high) = try corners(outline)
   (first, least) = (outline[0].from, 1.0e-9 * (high - low).length())
-  pieces = outline.flat_map(edge => edge.pieces())
-  is_on_page = pieces.any(piece => page.is_crossed(piece.from, piece.to))
-  has_inside = pieces.any(piece => (piece.from - first).cross(piece.to - first).abs() > least)
-  if not (is_on_page and has_inside) { return none }
-  page.dots_around(low, high, 0.5)
+  segments = outline.flat_map(edge => edge.segments())
+  is_on_canvas = segments.any(segment => canvas.is_crossed(segment.from, segment.to))
+  has_inside =
+    segments.any(segment => (segment.from - first).cross(segment.to - first).abs() > least)
+  if not (is_on_canvas and has_inside) { return none }
+  canvas.dots_around(low, high, 0.5)
 }
 
-fn Shape.covers_a_dot(self, page: Area) -> Bool {
+fn Shape.covers_a_dot(self, canvas: Area) -> Bool {
   var covers = false
-  @for_each_run(page, (_, _) => covers = true)
+  @for_each_run(canvas, (_, _) => covers = true)
   covers
 }
 
 // Returns whether every dot that a straight line passes through has a color.
-fn Page.is_inked_along(self, from: Point, to: Point, color: Color, picture: Raster) -> Bool {
+fn Canvas.is_inked_along(self, from: Point, to: Point, color: Color, picture: Raster) -> Bool {
   Area { across, down } = @dots_around(from.min(to), from.max(to), 0.5)
   if picture.is_all(color, across, down) { return true }
   middle = from.mix(to, 0.5)
@@ -206,7 +208,7 @@ fn Page.is_inked_along(self, from: Point, to: Point, color: Color, picture: Rast
 // Returns a point that's just inside an outline, unless it's too fine to find one.
 fn point_inside(outline: Outline) -> Point? {
   outline.first_items(8)
-    .flat_map(edge => edge.pieces()[0].sides())
+    .flat_map(edge => edge.segments()[0].sides())
     .first_where(side => probes.winding(outline, side) != 0)
 }
 
@@ -215,15 +217,16 @@ fn point_inside(outline: Outline) -> Point? {
 pub fn Drawing.between_dots(self, picture: Raster) -> List<Area> {
   var found = List<Area>()
   for place, shape in @shapes {
-    shows = shape.covers_a_dot(@page.dots)
+    shows = shape.covers_a_dot(@canvas.dots)
     if shows and shape.outlines.size == 1 { continue }
     var inked = List<(Area, Point)>()
     for outline in shape.outlines {
       alone = Shape { outlines: [outline], color: shape.color, rule: shape.rule }
-      if shows and alone.covers_a_dot(@page.dots) { continue }
-      area = surroundings(outline, @page) else continue
+      if shows and alone.covers_a_dot(@canvas.dots) { continue }
+      area = surroundings(outline, @canvas) else continue
       is_inked = area.across.size() > 0 and area.down.size() > 0 and outline.all(edge => {
-        edge.pieces().all(piece => @page.is_inked_along(piece.from, piece.to, shape.color, picture))
+        edge.segments()
+          .all(segment => @canvas.is_inked_along(segment.from, segment.to, shape.color, picture))
       })
 
       if is_inked and not shows { continue }

@@ -1,21 +1,21 @@
 import ./sketches { polygon, to_rows }
 
 const card = Card { width: 6, height: 4 }
-const whole_card = Page(vec2(0.0, 0.0), vec2(6.0, 4.0), card)
+const whole_card = Canvas(vec2(0.0, 0.0), vec2(6.0, 4.0), card)
 
 fn rectangle(left: F64, top: F64, right: F64, bottom: F64) -> Outline {
   polygon([vec2(left, top), vec2(right, top), vec2(right, bottom), vec2(left, bottom)])
 }
 
-fn rows_of(shapes: List<Shape>, page: Page = whole_card) -> List<Text> {
-  to_rows(Drawing { page, shapes }.render(card))
+fn rows_of(shapes: List<Shape>, canvas: Canvas = whole_card) -> List<Text> {
+  to_rows(Drawing { canvas, shapes }.render(card))
 }
 
-test "later shapes cover earlier ones, and all are clipped to the page" {
+test "later shapes cover earlier ones, and all are clipped to the canvas" {
   under = Shape { outlines: [rectangle(-9.0, -9.0, 3.4, 2.6)], color: 0, rule: :nonzero }
   over = Shape { outlines: [rectangle(2.0, 1.0, 99.0, 2.0)], color: 0xff0000, rule: :nonzero }
-  page = Page(vec2(1.0, 0.0), vec2(5.0, 4.0), card)
-  expect rows_of([under, over], page) == [".##...", ".#rrr.", ".##...", "......"]
+  canvas = Canvas(vec2(1.0, 0.0), vec2(5.0, 4.0), card)
+  expect rows_of([under, over], canvas) == [".##...", ".#rrr.", ".##...", "......"]
 }
 
 test "the fill rule decides whether an inner outline is a hole" {
@@ -51,7 +51,7 @@ test "a dot is covered if the outline winds around it" (
 
 fn missed(outlines: List<Outline>) -> List<Area> {
   shape = Shape { outlines, color: 0, rule: :evenodd }
-  drawn = Drawing { page: whole_card, shapes: [shape] }
+  drawn = Drawing { canvas: whole_card, shapes: [shape] }
   drawn.between_dots(drawn.render(card))
 }
 
@@ -62,14 +62,14 @@ test "a hairline between the dots is found, even as part of a larger shape" {
   expect not missed([rectangle(1.0, 1.0, 3.0, 3.0), rectangle(1.1, 1.1, 2.9, 2.9)]).is_empty()
 }
 
-test "a shape that's off the page, or has no size, isn't missed" {
+test "a shape that's off the canvas, or has no size, isn't missed" {
   past_corner = polygon([vec2(-3.0, 2.0), vec2(2.0, -3.0), vec2(-3.0, -3.0)])
   expect missed([rectangle(6.0, 0.0, 9.0, 4.0), rectangle(1.0, 1.0, 1.0, 3.0), past_corner]) == []
 }
 
 type Tenths = Int where -10 <= it <= 70
 
-test "a rectangle that's on the page covers a dot or is found" (
+test "a rectangle that's on the canvas covers a dot or is found" (
   across: (Tenths, Tenths),
   down: (Tenths, Tenths),
   inset: Corner,
@@ -79,12 +79,12 @@ test "a rectangle that's on the page covers a dot or is found" (
   margin = inset.abs()
   outline = rectangle(F64(left) / 10.0, F64(top) / 10.0, F64(right) / 10.0, F64(bottom) / 10.0)
   drawn = Drawing {
-    page: Page(vec2(F64(margin) / 10.0, 0.0), vec2(F64(60 - margin) / 10.0, 4.0), card),
+    canvas: Canvas(vec2(F64(margin) / 10.0, 0.0), vec2(F64(60 - margin) / 10.0, 4.0), card),
     shapes: [Shape { outlines: [outline], color: 0, rule: :nonzero }],
   }
 
-  is_on_page = max(left, margin) < min(right, 60 - margin) and max(top, 0) < min(bottom, 40)
+  is_on_canvas = max(left, margin) < min(right, 60 - margin) and max(top, 0) < min(bottom, 40)
   is_inked = to_rows(drawn.render(card)).any(row => row.has('#'))
   expect drawn.between_dots(drawn.render(card)).size
-    == if is_on_page and not is_inked { 1 } else { 0 }
+    == if is_on_canvas and not is_inked { 1 } else { 0 }
 }

@@ -1,5 +1,5 @@
 // The edges of shapes. A curve is kept as a curve, since two that coincide would stray from each
-// other if each were cut into straight pieces, and dots would show between them.
+// other if each were cut into straight lines, and dots would show between them.
 import ./drawing { Point }
 import ./stripes { Span }
 
@@ -72,32 +72,32 @@ pub fn Edge.trace(self, columns: Span, offset: F64, visit: fn(Int, F64)) {
 }
 
 // A stretch of an edge that's all but straight. Its three points are on the edge itself.
-pub data Piece { from: Point, middle: Point, to: Point }
+pub data Segment { from: Point, middle: Point, to: Point }
 
 // How far to each side of an edge its colors are looked up, in dots.
 const reach = 0.001
 
 // Returns the points just to each side of the middle.
-pub fn Piece.sides(self) -> List<Point> {
+pub fn Segment.sides(self) -> List<Point> {
   aside = (@to - @from).perpendicular().normalize_or_zero() * reach
   [@middle + aside, @middle - aside]
 }
 
-// About how far, in dots, a piece may be from straight.
+// About how far, in dots, a segment may be from straight.
 const flatness = 0.05
 
-pub fn Edge.pieces(self) -> List<Piece> {
-  bend = @bend else return [Piece { from: @from, middle: @at(0.5), to: @to }]
+pub fn Edge.segments(self) -> List<Segment> {
+  bend = @bend else return [Segment { from: @from, middle: @at(0.5), to: @to }]
 
-  // This is Wang's formula. With fewer than three pieces, a very slim shape could seem to have no
+  // This is Wang's formula. With fewer than three segments, a very slim shape could seem to have no
   // inside, and be lost without a warning.
   (a, b, c, d) = (@from, bend.first, bend.second, @to)
   bow = max((a - b * 2.0 + c).length(), (b - c * 2.0 + d).length())
   needed = (0.75 * bow / flatness).sqrt().ceil().to_int() else panic("the points are in reach")
   count = max(needed, 3)
-  List.filled_by(count, piece => Piece {
-    from: @at(F64(piece) / F64(count)),
-    middle: @at((F64(piece) + 0.5) / F64(count)),
-    to: @at(F64(piece + 1) / F64(count)),
+  List.filled_by(count, segment => Segment {
+    from: @at(F64(segment) / F64(count)),
+    middle: @at((F64(segment) + 0.5) / F64(count)),
+    to: @at(F64(segment + 1) / F64(count)),
   })
 }

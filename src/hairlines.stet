@@ -66,12 +66,12 @@ pub fn find(drawn: Drawing, picture: Raster, noticeable: Dots) -> List<Area> {
   var ids = Map<Mark, Int>()
   for mark in column_marks(drawn) + row_marks { _ = ids.get_or_insert(mark, ids.size) }
 
-  var pieces = List<Hairline>(), sets = graph.UnionFind.new()
+  var parts = List<Hairline>(), sets = graph.UnionFind.new()
   for mark, id in ids {
     (across, down) =
       (Span { start: mark.x, end: mark.x + 1 }, Span { start: mark.y, end: mark.y + 1 })
     for next in mark.around(1) { _ = sets.union(id, ids.get(next) else continue) }
-    pieces.push(Hairline {
+    parts.push(Hairline {
       area: Area { across, down },
       misses_dots: not mark.is_rendered(picture),
       // A corner can miss the dot that's next to it, so this looks one further.
@@ -80,9 +80,9 @@ pub fn find(drawn: Drawing, picture: Raster, noticeable: Dots) -> List<Area> {
   }
 
   var merged = Map<Int, Hairline>()
-  for id, piece in pieces {
+  for id, part in parts {
     root = sets.find(id)
-    merged[root] = merged.get(root)?.joined(piece) else piece
+    merged[root] = merged.get(root)?.joined(part) else part
   }
 
   merged.values().filter(hair => hair.is_worth_reporting(noticeable)).map(hair => hair.area)

@@ -4,7 +4,7 @@ import vectors { vec2 }
 import ./drawing { Outline, Point }
 import ./edges { Bend, Edge }
 
-// How far from the card a point may be, in dots. This bounds the number of pieces in a curve.
+// How far from the card a point may be, in dots. This bounds the number of segments in a curve.
 const max_reach = 1.0e9
 
 pub data TooFarOut {}

@@ -4,7 +4,8 @@ fn arc_outline(arc: Arc, from: Point, to: Point) -> List<Point> {
   pen.move_to(from)
   pen.arc_to(arc, to)
   curves = pen.finish()[0].filter(edge => edge.bend is not none)
-  [from] + curves.flat_map(edge => edge.pieces()).flat_map(piece => [piece.middle, piece.to])
+  [from]
+    + curves.flat_map(edge => edge.segments()).flat_map(segment => [segment.middle, segment.to])
 }
 
 test "transforms apply from the inside out" {
@@ -60,9 +61,10 @@ test "a curve's edges join up, and none turns back" (places: [(Place, Place); 6]
   outline = pen.finish()[0]
   for at, edge in outline {
     expect edge.to == outline[(at + 1) % outline.size].from
-    for piece in edge.pieces() {
-      onward =
-        (piece.to - piece.from).abs() + (edge.to - piece.to).abs() + (piece.from - edge.from).abs()
+    for segment in edge.segments() {
+      onward = (segment.to - segment.from).abs()
+        + (edge.to - segment.to).abs()
+        + (segment.from - edge.from).abs()
       expect (onward - (edge.to - edge.from).abs()).length() < 1.0e-9
     }
   }

@@ -50,8 +50,8 @@ pub fn Line.paint(edit self, stroke: Run) {
   (first, last) = (@runs[from], @runs[to - 1])
   start = if first.color == stroke.color { first.start } else { stroke.start }
   end = if last.color == stroke.color { last.end } else { stroke.end }
-  pieces = [Run { ..first, end: start }, Run { ..stroke, start, end }, Run { ..last, start: end }]
-  @runs.replace_range(from, to, pieces.filter(run => run.start < run.end))
+  parts = [Run { ..first, end: start }, Run { ..stroke, start, end }, Run { ..last, start: end }]
+  @runs.replace_range(from, to, parts.filter(run => run.start < run.end))
 }
 
 // Visits each stretch where two lines differ, as a run of the first, with the second's color there.

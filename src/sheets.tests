@@ -1,6 +1,6 @@
 import vectors { vec2 }
 import ./design { Request }
-import ./drawing { Drawing, Page, Shape }
+import ./drawing { Canvas, Drawing, Shape }
 import ./sketches { Ink, to_rows }
 import ./svg/frame
 import ./svg/geometry
@@ -36,7 +36,7 @@ fn drawing_of(triangle: Triangle) -> Drawing {
     rule: :nonzero,
   }
 
-  Drawing { page: Page(vec2(0.0, 0.0), vec2(41.0, 6.0), card), shapes: [shape] }
+  Drawing { canvas: Canvas(vec2(0.0, 0.0), vec2(41.0, 6.0), card), shapes: [shape] }
 }
 
 // Reads a sheet back from its SVG, dot for dot.
@@ -92,7 +92,7 @@ fn check_true_size(dpi: Dpi, width: Int, height: Int, slide: Int, line: Length) 
 
   size = CardSize { width: across, height: down }
   request = Request { size, line, dpi, pitch: across, slide: moved }
-  blank = Drawing { page: Page(vec2(0.0, 0.0), vec2(1.0, 1.0), card), shapes: [] }
+  blank = Drawing { canvas: Canvas(vec2(0.0, 0.0), vec2(1.0, 1.0), card), shapes: [] }
   made = Design(request, [blank, blank])
   expect made.card == Card { width, height }
 
@@ -382,7 +382,7 @@ fn overlapping_design(
 
   whole = [vec2(0.0, 0.0), vec2(41.0, 0.0), vec2(41.0, 6.0), vec2(0.0, 6.0)]
   Design(request, inks.first_items(frames).map(ink => Drawing {
-    page: Page(vec2(0.0, 0.0), vec2(41.0, 6.0), card),
+    canvas: Canvas(vec2(0.0, 0.0), vec2(41.0, 6.0), card),
     shapes: [Shape { outlines: [sketches.polygon(whole)], color: ink.color, rule: :nonzero }],
   }))
 }

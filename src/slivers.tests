@@ -15,7 +15,7 @@ fn shape(outlines: List<Outline>, ink: Ink) -> Shape {
 }
 
 fn drawing_of(shapes: List<Shape>) -> Drawing {
-  Drawing { page: Page(vec2(0.0, 0.0), vec2(20.0, 10.0), card), shapes }
+  Drawing { canvas: Canvas(vec2(0.0, 0.0), vec2(20.0, 10.0), card), shapes }
 }
 
 fn found_in(shapes: List<Shape>) -> Set<Text> {

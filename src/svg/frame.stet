@@ -3,7 +3,7 @@
 import colors
 import scan
 import vectors { vec2 }
-import /src/drawing { Drawing, FillRule, Page, Point, Shape }
+import /src/drawing { Canvas, Drawing, FillRule, Point, Shape }
 import /src/pen { Arc, Pen, TooFarOut, Transform }
 import /src/raster { Color }
 import /src/units { Card }
@@ -73,7 +73,7 @@ fn is_understood(name: Str, value: Str) -> Bool {
     or harmless.any(start => name.starts_with(start))
 }
 
-// Returns whether a declaration leaves the page's width or height to whatever shows the file.
+// Returns whether a declaration leaves the canvas's width or height to whatever shows the file.
 fn fills_window(tag: Tag, name: Str, value: Str) -> Bool {
   tag.depth == 0 and name is "width" | "height" and value == "100%"
 }
@@ -113,7 +113,7 @@ fn Context.enter(self, tag: Tag) -> Context? {
     if name == "transform" and written != "none" {
       transform = geometry.parse_transform(written)
 
-      // A browser moves the page itself, about its center, and not the shapes on it.
+      // A browser moves the canvas itself, about its center, and not the shapes on it.
       if tag.depth == 0 and transform != (Transform {}) {
         fail Refused { message: "the page can't have a transform, so put it on a group" }
       }
@@ -231,7 +231,7 @@ fn shape_of(tag: Tag, context: Context, view: Point) -> Shape? {
   Shape { outlines: pen.finish(), color, rule }
 }
 
-// Returns the corner and size of what's to be fitted to the page, in the drawing's own units.
+// Returns the corner and size of what's to be fitted to the canvas, in the drawing's own units.
 fn view_box(root: Tag) -> (Point, Point) {
   (corner, size) = if root.attributes.get("viewBox") is some(text) {
     [x, y, width, height] = geometry.parse_numbers(text)
@@ -251,8 +251,8 @@ fn check_size(size: Point) {
   }
 }
 
-// Returns the page's width or height, unless that's left to whatever shows the file.
-fn page_side(root: Tag, name: Str) -> F64? {
+// Returns the canvas's width or height, unless that's left to whatever shows the file.
+fn canvas_side(root: Tag, name: Str) -> F64? {
   properties = properties_of(root) else root.attributes
   text = try properties.get(name)
   if text == "auto" or text.ends_with("%") { return none }
@@ -261,12 +261,12 @@ fn page_side(root: Tag, name: Str) -> F64? {
 }
 
 // Where a drawing lies on the card. `view` is its size in its own units.
-data Layout { page: Page, to_card: Transform, view: Point }
+data Placement { canvas: Canvas, to_card: Transform, view: Point }
 
-// Makes the page as large as fits on the card, centered. It needn't have the shape of the viewBox.
-fn layout_of(root: Tag, card: Card) -> Layout {
+// Makes the canvas as large as fits on the card, centered. It needn't have the viewBox's shape.
+fn placement_of(root: Tag, card: Card) -> Placement {
   (corner, view) = view_box(root)
-  size = match (page_side(root, "width"), page_side(root, "height")) {
+  size = match (canvas_side(root, "width"), canvas_side(root, "height")) {
     (some(width), some(height)) => vec2(width, height)
     else => view
   }
@@ -275,14 +275,14 @@ fn layout_of(root: Tag, card: Card) -> Layout {
   room = vec2(F64(card.width), F64(card.height))
   fitted = size * min(room.x / size.x, room.y / size.y)
   margin = (room - fitted) * 0.5
-  page = Page(margin, room - margin, card)
-  if page.dots.across.size() <= 0 or page.dots.down.size() <= 0 {
+  canvas = Canvas(margin, room - margin, card)
+  if canvas.dots.across.size() <= 0 or canvas.dots.down.size() <= 0 {
     fail Refused { message: "the page would be thinner than a dot on this card" }
   }
 
-  to_page = geometry.fit(root.attributes.get("preserveAspectRatio") else "xMidYMid", view, fitted)
-  to_card = Transform { origin: margin }.after(to_page).after(Transform { origin: corner * -1.0 })
-  Layout { page, to_card, view }
+  to_canvas = geometry.fit(root.attributes.get("preserveAspectRatio") else "xMidYMid", view, fitted)
+  to_card = Transform { origin: margin }.after(to_canvas).after(Transform { origin: corner * -1.0 })
+  Placement { canvas, to_card, view }
 }
 
 // These change other elements, even from inside <defs> or from HTML's namespace.
@@ -313,14 +313,14 @@ fn at_tag<T>(text: Str, tag: Tag, read: fn() -> T fails Refused | TooFarOut) -> 
   }
 }
 
-// Reads a drawing, and makes its page as large as fits on the card, centered.
+// Reads a drawing, and makes its canvas as large as fits on the card, centered.
 pub fn parse(text: Str, card: Card) -> Drawing {
   all = tags.parse(text)
   if not (all.first() is some(root) and root.name == "svg" and is_svg(root)) {
     fail scan.new(text).error("this isn't an SVG file")
   }
 
-  Layout { page, to_card, view } = at_tag(text, all[0], () => layout_of(all[0], card))
+  Placement { canvas, to_card, view } = at_tag(text, all[0], () => placement_of(all[0], card))
   var contexts: List<Context?> = [Context { to_card, paint: initial_paint }], shapes = List<Shape>()
   for tag in all {
     at_tag(text, tag, () => {
@@ -337,5 +337,5 @@ pub fn parse(text: Str, card: Card) -> Drawing {
     })
   }
 
-  Drawing { page, shapes }
+  Drawing { canvas, shapes }
 }

@@ -27,8 +27,9 @@ test "short forms draw the same as long ones" {
 }
 
 test "a quadratic curve follows its parabola" {
-  points =
-    outlines("M-10 100Q0-100 10 100")[0].flat_map(edge => edge.pieces()).map(piece => piece.to)
+  points = outlines("M-10 100Q0-100 10 100")[0]
+    .flat_map(edge => edge.segments())
+    .map(segment => segment.to)
   expect points.size > 20 and points.all(point => (point.y - point.x * point.x).abs() < 1.0e-9)
 }
 
