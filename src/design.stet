@@ -1,8 +1,8 @@
 // Takes a card from what its maker asks for to what gets printed.
 import ./details { Detail, Limits, Rows }
-import ./drawing { Area, Drawing }
+import ./drawing { Drawing }
 import ./hairlines
-import ./raster { Raster }
+import ./raster { Area, Raster }
 import ./reel { Differences, Reel, cut_to, measures }
 import ./slivers
 import ./stripes { FrameCount, Stripes, candidates }

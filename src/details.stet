@@ -1,7 +1,6 @@
 // Finds the parts of a frame that are too narrow to survive. A gap between shapes counts too.
 import graph
-import ./drawing { Area }
-import ./raster { Color, Line, Raster, Run }
+import ./raster { Area, Color, Line, Raster, Run }
 import ./stripes { Span, Stripes }
 import ./units { Dots }
 

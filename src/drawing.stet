@@ -3,7 +3,7 @@
 import vectors { vec2 }
 import ./edges { Edge }
 import ./probes
-import ./raster { Color, Line, Raster, Run }
+import ./raster { Area, Color, Line, Raster, Run }
 import ./stripes { Span }
 import ./units { Card }
 
@@ -15,22 +15,6 @@ pub type Outline = List<Edge>
 pub type FillRule = nonzero | evenodd
 
 pub data Shape { outlines: List<Outline>, color: Color, rule: FillRule }
-
-// A rectangle of dots.
-pub data Area { across: Span, down: Span }
-
-// Returns the smallest area that covers both.
-pub fn Area.joined(self, other: Area) -> Area {
-  Area { across: @across.joined(other.across), down: @down.joined(other.down) }
-}
-
-// Returns every area whose sides are each within a dot of this one's.
-pub fn Area.nearby(self) -> List<Area> {
-  List.filled_by(81, at => Area {
-    across: Span { start: @across.start + at % 3 - 1, end: @across.end + at / 3 % 3 - 1 },
-    down: Span { start: @down.start + at / 9 % 3 - 1, end: @down.end + at / 27 - 1 },
-  })
-}
 
 // Where a frame lies on the card: its corners, and the dots between them. To the card maker, this
 // is the page of the frame's file. In the code, a page is the paper that's printed on.
@@ -56,21 +40,22 @@ fn first_row(y: F64, canvas: Span) -> Int {
   (y - center.y).ceil().to_int_clamped(canvas.start, canvas.end)
 }
 
-fn Area.part_between(self, low: Point, high: Point) -> Area {
+fn part_between(area: Area, low: Point, high: Point) -> Area {
+  Area { across, down } = area
   Area {
-    across: Span { start: first_column(low.x, @across), end: first_column(high.x, @across) },
-    down: Span { start: first_row(low.y, @down), end: first_row(high.y, @down) },
+    across: Span { start: first_column(low.x, across), end: first_column(high.x, across) },
+    down: Span { start: first_row(low.y, down), end: first_row(high.y, down) },
   }
 }
 
 pub fn Canvas.new(low: Point, high: Point, card: Card) -> Canvas {
   (across, down) = (Span { start: 0, end: card.width }, Span { start: 0, end: card.height })
-  Canvas { low, high, dots: Area { across, down }.part_between(low, high) }
+  Canvas { low, high, dots: part_between(Area { across, down }, low, high) }
 }
 
 // Returns the canvas's dots that lie between two corners, or within `margin` of that.
 pub fn Canvas.dots_around(self, low: Point, high: Point, margin: F64) -> Area {
-  @dots.part_between(low - vec2(margin, margin), high + vec2(margin, margin))
+  part_between(@dots, low - vec2(margin, margin), high + vec2(margin, margin))
 }
 
 // Returns the crossings column by column, from the top down.
@@ -78,7 +63,7 @@ fn crossings(outlines: [Outline], canvas: Area) -> List<Crossing> {
   var found = List<Crossing>()
   for outline in outlines {
     for edge in outline {
-      columns = canvas.part_between(edge.from.min(edge.to), edge.from.max(edge.to)).across
+      columns = part_between(canvas, edge.from.min(edge.to), edge.from.max(edge.to)).across
       turn = if edge.from.x < edge.to.x { 1 } else { -1 }
       edge.trace(columns, center.x, (x, y) => {
         found.push(Crossing { x, y: first_row(y, canvas.down), turn })
@@ -197,8 +182,7 @@ fn Shape.covers_a_dot(self, canvas: Area) -> Bool {
 
 // Returns whether every dot that a straight line passes through has a color.
 fn Canvas.is_inked_along(self, from: Point, to: Point, color: Color, picture: Raster) -> Bool {
-  Area { across, down } = @dots_around(from.min(to), from.max(to), 0.5)
-  if picture.is_all(color, across, down) { return true }
+  if picture.is_all(color, @dots_around(from.min(to), from.max(to), 0.5)) { return true }
   middle = from.mix(to, 0.5)
   (to - from).length() > 0.1
     and @is_inked_along(from, middle, color, picture)

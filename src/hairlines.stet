@@ -1,8 +1,8 @@
 // Finds the parts of a drawing that are under a dot wide and miss dots, whatever shapes make them.
 // Anything that's over a dot long crosses the middle of a column or a row, so it looks along those.
 import graph
-import ./drawing { Area, Drawing }
-import ./raster { Color, Raster }
+import ./drawing { Drawing }
+import ./raster { Area, Color, Raster }
 import ./stripes { Span }
 import ./units { Dots }
 

@@ -1,5 +1,5 @@
 // Lays a batch of cards out on pages. Places are in dots from the page's top left corner.
-import ./drawing { Area }
+import ./raster { Area }
 import ./stripes { Span }
 import ./units { Card, Dots, Dpi, Length, LengthOrZero, PageSize, SheetDots }
 

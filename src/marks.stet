@@ -1,7 +1,7 @@
 // The marks for cutting a piece out and lining it up. They lie in the outer step of its border, and
 // their places are in dots from the piece's top left corner.
-import ./drawing { Area }
 import ./layout { Piece }
+import ./raster { Area }
 import ./stripes { Span, Stripes }
 
 // Says that a mark is inside its piece's border, and at least a step from the piece.

@@ -72,6 +72,22 @@ fn for_each_change(first: Line, second: Line, visit: fn(Run, Color)) {
   }
 }
 
+// A rectangle of dots.
+pub data Area { across: Span, down: Span }
+
+// Returns the smallest area that covers both.
+pub fn Area.joined(self, other: Area) -> Area {
+  Area { across: @across.joined(other.across), down: @down.joined(other.down) }
+}
+
+// Returns every area whose sides are each within a dot of this one's.
+pub fn Area.nearby(self) -> List<Area> {
+  List.filled_by(81, at => Area {
+    across: Span { start: @across.start + at % 3 - 1, end: @across.end + at / 3 % 3 - 1 },
+    down: Span { start: @down.start + at / 9 % 3 - 1, end: @down.end + at / 27 - 1 },
+  })
+}
+
 pub data Raster { columns: List<Line> }
 
 pub fn Raster.blank(card: Card) -> Raster {
@@ -85,12 +101,27 @@ pub fn Raster.color_at(self, x: Int, y: Int) -> Color? {
   column.runs[column.runs.partition_point(run => run.end <= y)].color
 }
 
-// Returns whether every dot of an area has one color.
-pub fn Raster.is_all(self, color: Color, across: Span, down: Span) -> Bool {
-  down.size() == 0 or @columns[across.start..across.end].all(column => {
-    run = column.runs[column.runs.partition_point(above => above.end <= down.start)]
-    run.color == color and run.end >= down.end
-  })
+// Returns whether any of an area's dots has a color that's wanted.
+fn Raster.has_any(self, area: Area, is_wanted: fn(Color) -> Bool) -> Bool {
+  Area { across, down } = area
+  if down.size() == 0 { return false }
+  for column in @columns[across.start..across.end] {
+    for run in column.runs[column.runs.partition_point(above => above.end <= down.start)..] {
+      if is_wanted(run.color) { return true }
+      if run.end >= down.end { break }
+    }
+  }
+
+  false
+}
+
+// These return whether some of an area's dots have a color, and whether all of them do.
+pub fn Raster.has(self, color: Color, area: Area) -> Bool {
+  @has_any(area, found => found == color)
+}
+
+pub fn Raster.is_all(self, color: Color, area: Area) -> Bool {
+  not @has_any(area, found => found != color)
 }
 
 pub fn Raster.rows(self) -> List<Line> {

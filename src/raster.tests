@@ -35,3 +35,16 @@ test "the rows have the same dots as the columns" (inks: [[Ink; 5]; 4]) {
   picture = from_rows(inks.map(row => row.map(ink => "{Char(ink.mark)}").join("")))
   expect picture.rows().map(dots) == inks.map(row => row.map(ink => ink.color))
 }
+
+test "searching an area for a color is the same as looking at its dots" (
+  inks: [[Ink; 3]; 4],
+  wanted: Ink,
+) {
+  picture = from_rows(inks.map(row => row.map(ink => "{Char(ink.mark)}").join("")))
+  (left, top) = (each(0..=3), each(0..=4))
+  (right, bottom) = (each(left..=3), each(top..=4))
+  area = Area { across: Span { start: left, end: right }, down: Span { start: top, end: bottom } }
+  inside = inks[top..bottom].flat_map(row => copy row[left..right])
+  expect picture.has(wanted.color, area) == inside.has(wanted)
+  expect picture.is_all(wanted.color, area) == inside.all(ink => ink == wanted)
+}

@@ -1,10 +1,9 @@
 // Writes the SVG files. Their unit is the printer's dot, so every edge is a whole number. They hold
 // nothing of the input but numbers, so there's nothing to escape.
 import ./design { Design, Request }
-import ./drawing { Area }
 import ./layout { Batch, Grid, Layout, Piece }
 import ./marks
-import ./raster { Color, Raster }
+import ./raster { Area, Color, Raster }
 import ./stripes { Span, Stripes }
 import ./units { Card, Dpi, PageSize }
 

@@ -1,9 +1,9 @@
 // Finds an outline that covers dots, but that other outlines hide or cut away until what's left of
 // it falls between them. A hairline border that's drawn as one rectangle on another is like that.
-import ./drawing { Area, Canvas, Drawing, Outline, Point, Shape, corners }
+import ./drawing { Canvas, Drawing, Outline, Point, Shape, corners }
 import ./edges { Segment }
 import ./probes
-import ./raster { Color, Raster }
+import ./raster { Area, Color, Raster }
 
 // Colors are looked up at about this many segments of an outline's edges.
 const segments_tried = 8
@@ -15,27 +15,11 @@ fn color_of(drawn: Drawing, shape: Size?) -> Color {
   shape.map(at => drawn.shapes[at].color) else raster.paper
 }
 
-// Whether some of an area's dots have a color, and whether some have another.
-data Share { has_color: Bool = false, has_other: Bool = false }
-
-fn share_of(color: Color, area: Area, picture: Raster) -> Share {
-  var share = Share {}
-  for x in area.across.start..area.across.end {
-    runs = picture.columns[x].runs[..]
-    for run in runs[runs.partition_point(above => above.end <= area.down.start)..] {
-      if run.start >= area.down.end { break }
-      if run.color == color { share.has_color = true } else { share.has_other = true }
-    }
-  }
-
-  share
-}
-
 // Returns whether no dot anywhere about a shape has its ink.
 fn is_unprinted(shape: Shape, canvas: Canvas, picture: Raster) -> Bool {
   shape.color != raster.paper and shape.outlines.all(outline => {
     (low, high) = corners(outline) else return true
-    not share_of(shape.color, canvas.dots_around(low, high, 0.5), picture).has_color
+    not picture.has(shape.color, canvas.dots_around(low, high, 0.5))
   })
 }
 
@@ -51,9 +35,10 @@ fn spots_of(outline: Outline, color: Color, canvas: Canvas, picture: Raster) -> 
       continue
     }
 
-    share = share_of(color, canvas.dots_around(segment.middle, segment.middle, 1.5), picture)
-    if share.has_color and share.has_other { return [] }
-    spots.push(Spot { segment, is_inked: share.has_color })
+    around = canvas.dots_around(segment.middle, segment.middle, 1.5)
+    is_inked = picture.has(color, around)
+    if is_inked and not picture.is_all(color, around) { return [] }
+    spots.push(Spot { segment, is_inked })
   }
 
   spots.chunks(max(spots.size / segments_tried, 1)).map(chunk => chunk[0])
