@@ -1,10 +1,9 @@
 // Takes a card from what its maker asks for to what gets printed.
-import ./details { Detail, Limits, Rows }
 import ./drawing { Drawing }
-import ./hairlines
-import ./raster { Area, Raster }
+import ./lost/details { Detail, Limits }
+import ./lost/rows { Rows }
+import ./raster { Raster }
 import ./reel { Differences, Reel, cut_to, measures }
-import ./slivers
 import ./stripes { FrameCount, Stripes, candidates }
 import ./units { Card, CardSize, Dots, Dpi, Length, LengthOrZero }
 
@@ -159,25 +158,6 @@ pub fn promising_stripes(
   found
 }
 
-// Returns all that a frame loses, largest first. A speck that's found in two ways is listed once.
-fn Trial.all_lost(
-  self,
-  place: Size,
-  frame: Raster,
-  drawing: Drawing,
-  limits: Limits,
-) -> List<Detail> {
-  missed = drawing.between_dots(frame) + slivers.find(drawing, frame)
-  known = Set.of(missed + @lost[place].map(detail => detail.area))
-  hairs = hairlines.find(drawing, frame, limits.noticeable)
-    .filter(hair => not hair.nearby().any(area => known.has(area)))
-  unseen = (missed + hairs).map(area => Detail { cause: :too_fine, area, dots: 0 })
-  var found = @lost[place] + unseen, listed = Set<Area>()
-  found.sort_by(detail => (-detail.dots, detail.area.down.start, detail.area.across.start))
-  found.retain(detail => listed.add(detail.area))
-  found
-}
-
 pub type Design {
   pub readonly request: Request,
   pub readonly card: Card,
@@ -273,7 +253,7 @@ pub fn Design.new(request: Request, drawings: [Drawing]) -> Design {
   stripes = request.overlapped(best.stripes)
   printed = if stripes == best.stripes { best } else { Trial(stripes, rows) }
   lost = List.filled_by(frames.size, place => {
-    printed.all_lost(place, frames[place], drawings[reel.kept[place]], limits)
+    details.find(drawings[reel.kept[place]], frames[place], printed.lost[place], limits)
   })
 
   picture = raster.interleave(frames, stripes, card)

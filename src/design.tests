@@ -1,6 +1,7 @@
 import vectors { vec2 }
 import ./drawing { Canvas, Outline, Point, Shape }
 import ./pen { Transform }
+import ./raster { Area }
 import ./sketches { Ink, polygon }
 import ./svg/frame
 

@@ -2,7 +2,6 @@
 // corner, and a dot is covered if its center is.
 import vectors { vec2 }
 import ./edges { Edge }
-import ./probes
 import ./raster { Area, Color, Line, Raster, Run }
 import ./stripes { Span }
 import ./units { Card }
@@ -95,6 +94,12 @@ fn Shape.for_each_run(self, canvas: Area, visit: fn(Int, Run)) {
   }
 }
 
+pub fn Shape.covers_a_dot(self, canvas: Area) -> Bool {
+  var covers = false
+  @for_each_run(canvas, (_, _) => covers = true)
+  covers
+}
+
 pub fn Drawing.render(self, card: Card) -> Raster {
   var picture = Raster.blank(card)
   for shape in @shapes {
@@ -138,7 +143,7 @@ pub fn Drawing.transposed(self) -> Drawing {
 }
 
 // Returns whether a straight edge comes onto the canvas, by more than a rounding error.
-fn Canvas.is_crossed(self, from: Point, to: Point) -> Bool {
+pub fn Canvas.is_crossed(self, from: Point, to: Point) -> Bool {
   slack = vec2(1.0e-6, 1.0e-6)
   (low, high) = (@low + slack, @high - slack)
   overlap = from.max(to).min(high) - from.min(to).max(low)
@@ -160,72 +165,4 @@ pub fn corners(outline: Outline) -> (Point, Point)? {
   }
 
   (low, high)
-}
-
-// Returns the dots around an outline, unless it's off the canvas or has no inside but for rounding.
-fn surroundings(outline: Outline, canvas: Canvas) -> Area? {
-  (low, high) = try corners(outline)
-  (first, least) = (outline[0].from, 1.0e-9 * (high - low).length())
-  segments = outline.flat_map(edge => edge.segments())
-  is_on_canvas = segments.any(segment => canvas.is_crossed(segment.from, segment.to))
-  has_inside =
-    segments.any(segment => (segment.from - first).cross(segment.to - first).abs() > least)
-  if not (is_on_canvas and has_inside) { return none }
-  canvas.dots_around(low, high, 0.5)
-}
-
-fn Shape.covers_a_dot(self, canvas: Area) -> Bool {
-  var covers = false
-  @for_each_run(canvas, (_, _) => covers = true)
-  covers
-}
-
-// Returns whether every dot that a straight line passes through has a color.
-fn Canvas.is_inked_along(self, from: Point, to: Point, color: Color, picture: Raster) -> Bool {
-  if picture.is_all(color, @dots_around(from.min(to), from.max(to), 0.5)) { return true }
-  middle = from.mix(to, 0.5)
-  (to - from).length() > 0.1
-    and @is_inked_along(from, middle, color, picture)
-    and @is_inked_along(middle, to, color, picture)
-}
-
-// Returns a point that's just inside an outline, unless it's too fine to find one.
-fn point_inside(outline: Outline) -> Point? {
-  outline.first_items(8)
-    .flat_map(edge => edge.segments()[0].sides())
-    .first_where(side => probes.winding(outline, side) != 0)
-}
-
-// Returns where outlines are so fine that they fall between the dots, and `picture`, which is the
-// drawing's rendering, misses them. It doesn't miss one that lies wholly in dots of its own ink.
-pub fn Drawing.between_dots(self, picture: Raster) -> List<Area> {
-  var found = List<Area>()
-  for place, shape in @shapes {
-    shows = shape.covers_a_dot(@canvas.dots)
-    if shows and shape.outlines.size == 1 { continue }
-    var inked = List<(Area, Point)>()
-    for outline in shape.outlines {
-      alone = Shape { outlines: [outline], color: shape.color, rule: shape.rule }
-      if shows and alone.covers_a_dot(@canvas.dots) { continue }
-      area = surroundings(outline, @canvas) else continue
-      is_inked = area.across.size() > 0 and area.down.size() > 0 and outline.all(edge => {
-        edge.segments()
-          .all(segment => @canvas.is_inked_along(segment.from, segment.to, shape.color, picture))
-      })
-
-      if is_inked and not shows { continue }
-      if is_inked and point_inside(outline) is some(point) {
-        inked.push((area, point))
-      } else {
-        found.push(area)
-      }
-    }
-
-    // Such an outline is still lost if it's a hole in its shape.
-    for at, top in probes.top_shapes(@shapes[place..place + 1], inked.map(((_, point)) => point)) {
-      if top is none { found.push(inked[at].0) }
-    }
-  }
-
-  found
 }

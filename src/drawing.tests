@@ -1,3 +1,4 @@
+import ./lost/fine_outlines
 import ./sketches { polygon, to_rows }
 
 const card = Card { width: 6, height: 4 }
@@ -52,7 +53,7 @@ test "a dot is covered if the outline winds around it" (
 fn missed(outlines: List<Outline>) -> List<Area> {
   shape = Shape { outlines, color: 0, rule: :evenodd }
   drawn = Drawing { canvas: whole_card, shapes: [shape] }
-  drawn.between_dots(drawn.render(card))
+  fine_outlines.find(drawn, drawn.render(card))
 }
 
 test "a hairline between the dots is found, even as part of a larger shape" {
@@ -85,6 +86,6 @@ test "a rectangle that's on the canvas covers a dot or is found" (
 
   is_on_canvas = max(left, margin) < min(right, 60 - margin) and max(top, 0) < min(bottom, 40)
   is_inked = to_rows(drawn.render(card)).any(row => row.has('#'))
-  expect drawn.between_dots(drawn.render(card)).size
+  expect fine_outlines.find(drawn, drawn.render(card)).size
     == if is_on_canvas and not is_inked { 1 } else { 0 }
 }

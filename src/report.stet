@@ -1,8 +1,8 @@
 // Tells the card maker what was decided for her.
 import printf
 import ./design { Design, TooMuchOverlap }
-import ./details { Detail }
 import ./layout { Grid, Layout, NoRoom }
+import ./lost/details { Detail }
 import ./units { Length, Microns }
 
 const details_per_frame = 5

@@ -1,3 +1,4 @@
+import /src/lost/fine_outlines
 import /src/sketches { to_rows }
 
 const card = Card { width: 6, height: 4 }
@@ -310,7 +311,7 @@ test "a shape that falls between the dots is found, however slim and wherever it
     ("0 0 4.8 4", "<rect x='.1' width='.1' height='4'/>"),
   )
   drawn = parse("<svg viewBox='{page}'>{shape}</svg>", card)
-  expect drawn.between_dots(drawn.render(card)).size == 1
+  expect fine_outlines.find(drawn, drawn.render(card)).size == 1
 }
 
 test "a page that would fall between the dots is refused" {

@@ -1,20 +1,10 @@
-// Finds the parts of a frame that are too narrow to survive. A gap between shapes counts too.
+// Finds the parts of a frame's dots that are too narrow to survive, by going along its rows. A gap
+// between shapes counts too.
 import graph
-import ./raster { Area, Color, Line, Raster, Run }
-import ./stripes { Span, Stripes }
-import ./units { Dots }
-
-pub table Cause | description: Str {
-  hidden        | "hides behind a bar"
-  too_fine      | "is finer than the printer's line"
-}
-
-// `dots` is how many are lost, all of them within `area`.
-pub data Detail { cause: Cause, area: Area, dots: Int }
-
-// `line` is the printer's finest. The top of every circle is narrow for a few rows, so the tip or
-// neck of something that survives only counts if it's `noticeable` dots long.
-pub data Limits { line: Dots, noticeable: Dots }
+import /src/raster { Area, Color, Line, Raster, Run }
+import /src/stripes { Span, Stripes }
+import /src/units { Dots }
+import ./details { Detail, Limits }
 
 // This is added to the color of a dot whose run is too thin from top to bottom to print.
 const flat: Color = 1 << 24

@@ -1,10 +1,10 @@
 // Finds the parts of a drawing that are under a dot wide and miss dots, whatever shapes make them.
 // Anything that's over a dot long crosses the middle of a column or a row, so it looks along those.
 import graph
-import ./drawing { Drawing }
-import ./raster { Area, Color, Raster }
-import ./stripes { Span }
-import ./units { Dots }
+import /src/drawing { Drawing }
+import /src/raster { Area, Color, Raster }
+import /src/stripes { Span }
+import /src/units { Dots }
 
 // The steps that each dot's height or width is divided into.
 const steps = 100

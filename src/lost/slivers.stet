@@ -1,9 +1,9 @@
 // Finds an outline that covers dots, but that other outlines hide or cut away until what's left of
 // it falls between them. A hairline border that's drawn as one rectangle on another is like that.
-import ./drawing { Canvas, Drawing, Outline, Point, Shape, corners }
-import ./edges { Segment }
+import /src/drawing { Canvas, Drawing, Outline, Point, Shape, corners }
+import /src/edges { Segment }
+import /src/raster { Area, Color, Raster }
 import ./probes
-import ./raster { Area, Color, Raster }
 
 // Colors are looked up at about this many segments of an outline's edges.
 const segments_tried = 8

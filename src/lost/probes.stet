@@ -1,7 +1,7 @@
 // Looks up the drawing's own shape at points, whatever the dots around them have. There may be a
 // million points and nearly as many outlines, so each edge only visits the points that are near it.
-import ./drawing { Outline, Point, Shape, corners }
-import ./edges { Edge }
+import /src/drawing { Outline, Point, Shape, corners }
+import /src/edges { Edge }
 
 // What an edge adds to the winding of a point: 1 or -1 if it passes above it, and otherwise 0.
 fn turn(edge: Edge, point: Point) -> Int {

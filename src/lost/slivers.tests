@@ -1,7 +1,7 @@
 import vectors { vec2 }
-import ./drawing { FillRule }
-import ./sketches { Ink, polygon }
-import ./units { Card }
+import /src/drawing { FillRule }
+import /src/sketches { Ink, polygon }
+import /src/units { Card }
 
 const card = Card { width: 20, height: 10 }
 

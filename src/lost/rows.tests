@@ -1,4 +1,4 @@
-import ./sketches { from_rows }
+import /src/sketches { from_rows }
 
 // The first frame has columns 0, 1, 6 and 7.
 const thirds = Stripes { strip: 2, frames: 3 }

@@ -1,0 +1,40 @@
+// Finds the details that a frame loses. It takes four searches, each for one kind of loss:
+// - rows.stet: dots that are finer than the printer's line, or that hide behind a bar.
+// - fine_outlines.stet: a whole outline that covers no dot, such as a speck or a pinhole.
+// - slivers.stet: an outline that covers dots, but that others hide until what's left covers none.
+// - hairlines.stet: a long part that's under a dot wide, even if the rest of its outline shows.
+//
+// Only the first depends on the strips, so it's run for each width of strip that's tried. The rest
+// look between the dots, by comparing the drawing with its rendering, and are run once.
+import /src/drawing { Drawing }
+import /src/raster { Area, Raster }
+import /src/units { Dots }
+import ./fine_outlines
+import ./hairlines
+import ./slivers
+
+pub table Cause | description: Str {
+  hidden        | "hides behind a bar"
+  too_fine      | "is finer than the printer's line"
+}
+
+// `dots` is how many are lost, all of them within `area`.
+pub data Detail { cause: Cause, area: Area, dots: Int }
+
+// `line` is the printer's finest. The top of every circle is narrow for a few rows, so the tip or
+// neck of something that survives only counts if it's `noticeable` dots long.
+pub data Limits { line: Dots, noticeable: Dots }
+
+// Returns all that a frame loses, largest first. `picture` is the drawing's rendering, and
+// `in_dots` is what its rows lose to the strips. A speck that's found in two ways is listed once.
+pub fn find(drawn: Drawing, picture: Raster, in_dots: [Detail], limits: Limits) -> List<Detail> {
+  missed = fine_outlines.find(drawn, picture) + slivers.find(drawn, picture)
+  known = Set.of(missed + in_dots.map(detail => detail.area))
+  hairs = hairlines.find(drawn, picture, limits.noticeable)
+    .filter(hair => not hair.nearby().any(area => known.has(area)))
+  unseen = (missed + hairs).map(area => Detail { cause: :too_fine, area, dots: 0 })
+  var found = in_dots + unseen, listed = Set<Area>()
+  found.sort_by(detail => (-detail.dots, detail.area.down.start, detail.area.across.start))
+  found.retain(detail => listed.add(detail.area))
+  found
+}
