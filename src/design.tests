@@ -40,6 +40,8 @@ fn lost_from(shapes: List<Shape>) -> List<Detail> {
   Design(request, [drawn, drawn]).lost[0]
 }
 
+fn is_in_dots(detail: Detail) -> Bool { detail.cause is not :between_dots }
+
 // A ring stands off from its detail by at least 2 dots.
 fn is_ringed(point: Point, lost: [Detail]) -> Bool {
   lost.any(detail => {
@@ -93,7 +95,7 @@ fn check_short_hairline(pose: Pose) {
   expect is_ringed(pose.place([(2.5, 0.0)])[0], lost_from([bar, cover]))
 
   notch = shape(pose.box(0.0, 0.2, 7.0, 12.0), :white)
-  expect lost_from([bar, notch]).all(detail => detail.dots > 0)
+  expect lost_from([bar, notch]).all(is_in_dots)
 }
 
 test "a short hairline is reported if it's all that's left of a shape, but not as a tip" (
@@ -124,7 +126,7 @@ test "the corners of bold shapes, and seams that rounding leaves, aren't taken f
   )
 
   // A seam that happens to cross a dot's center does leave a speck.
-  expect lost_from(shapes).all(detail => detail.dots > 0)
+  expect lost_from(shapes).all(is_in_dots)
 }
 
 type Seam = Int where 3 <= it <= 60  // In thousandths of a dot.
@@ -165,7 +167,7 @@ test "tiles that print whole aren't reported, whatever rounding leaves beside th
   // tenth of a dot along a row or a column, and then a bit of it counts, but never a whole tile.
   for detail in lost_from(under + over) {
     is_bit = min(detail.area.across.size(), detail.area.down.size()) < 7
-    expect detail.dots > 0 or (is_bit and not pose.is_square)
+    expect is_in_dots(detail) or (is_bit and not pose.is_square)
   }
 }
 
@@ -195,7 +197,7 @@ test "a shape or a hole that's left no wider than a seam is still reported" (
 
   // Where the sliver crosses a dot's center, it's that speck that's ringed.
   lost = lost_from(shapes)
-  expect is_ringed(pose.place([(-12.0, 0.0)])[0], lost) or lost.any(detail => detail.dots > 0)
+  expect is_ringed(pose.place([(-12.0, 0.0)])[0], lost) or lost.any(is_in_dots)
 }
 
 fn parsed(body: Str, side: Str = "60") -> Drawing {
@@ -321,7 +323,7 @@ test "a hairline is reported unless its ink is printed all along it" (
   // One that happens to cross a dot's center is judged by that dot, as other tests show.
   lost = lost_from(shapes)
   if is_whole {
-    expect lost.all(detail => detail.dots > 0)
+    expect lost.all(is_in_dots)
   } else if not crosses_a_dot(shapes.last()?.outlines.last() else hair) {
     expect is_ringed(pose.place([(0.0, 0.0)])[0], lost)
   }

@@ -13,13 +13,16 @@ import ./fine_outlines
 import ./hairlines
 import ./slivers
 
+// To the card maker, what falls between the dots is just another thing that's too fine.
 pub table Cause | description: Str {
   hidden        | "hides behind a bar"
   too_fine      | "is finer than the printer's line"
+  between_dots  | "is finer than the printer's line"
 }
 
 // `dots` is how many are lost, all of them within `area`.
 pub data Detail { cause: Cause, area: Area, dots: Int }
+  where (cause is :between_dots) == (dots == 0)
 
 // `line` is the printer's finest. The top of every circle is narrow for a few rows, so the tip or
 // neck of something that survives only counts if it's `noticeable` dots long.
@@ -32,7 +35,7 @@ pub fn find(drawn: Drawing, picture: Raster, in_dots: [Detail], limits: Limits) 
   known = Set.of(missed + in_dots.map(detail => detail.area))
   hairs = hairlines.find(drawn, picture, limits.noticeable)
     .filter(hair => not hair.nearby().any(area => known.has(area)))
-  unseen = (missed + hairs).map(area => Detail { cause: :too_fine, area, dots: 0 })
+  unseen = (missed + hairs).map(area => Detail { cause: :between_dots, area, dots: 0 })
   var found = in_dots + unseen, listed = Set<Area>()
   found.sort_by(detail => (-detail.dots, detail.area.down.start, detail.area.across.start))
   found.retain(detail => listed.add(detail.area))
