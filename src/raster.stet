@@ -80,14 +80,6 @@ pub fn Area.joined(self, other: Area) -> Area {
   Area { across: @across.joined(other.across), down: @down.joined(other.down) }
 }
 
-// Returns every area whose sides are each within a dot of this one's.
-pub fn Area.nearby(self) -> List<Area> {
-  List.filled_by(81, at => Area {
-    across: Span { start: @across.start + at % 3 - 1, end: @across.end + at / 3 % 3 - 1 },
-    down: Span { start: @down.start + at / 9 % 3 - 1, end: @down.end + at / 27 - 1 },
-  })
-}
-
 pub data Raster { columns: List<Line> }
 
 pub fn Raster.blank(card: Card) -> Raster {
