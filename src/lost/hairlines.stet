@@ -5,6 +5,7 @@ import /src/drawing { Drawing }
 import /src/raster { Area, Color, Raster }
 import /src/stripes { Span }
 import /src/units { Dots }
+import ./touching
 
 // The steps that each dot's height or width is divided into.
 const steps = 100
@@ -79,11 +80,8 @@ pub fn find(drawn: Drawing, picture: Raster, noticeable: Dots) -> List<Area> {
     })
   }
 
-  var merged = Map<Int, Hairline>()
-  for id, part in parts {
-    root = sets.find(id)
-    merged[root] = merged.get(root)?.joined(part) else part
-  }
-
-  merged.values().filter(hair => hair.is_worth_reporting(noticeable)).map(hair => hair.area)
+  touching
+    .merge(parts, sets, (a, b) => a.joined(b))
+    .filter(hair => hair.is_worth_reporting(noticeable))
+    .map(hair => hair.area)
 }

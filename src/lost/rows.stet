@@ -5,6 +5,7 @@ import /src/raster { Area, Color, Line, Raster, Run }
 import /src/stripes { Span, Stripes }
 import /src/units { Dots }
 import ./details { Detail, Limits }
+import ./touching
 
 // This is added to the color of a dot whose run is too thin from top to bottom to print.
 const flat: Color = 1 << 24
@@ -100,13 +101,8 @@ pub fn Rows.lost(self, place: Size, stripes: Stripes) -> List<Detail> {
     })
   }
 
-  var merged = Map<Int, Patch>()
-  for id, patch in patches {
-    root = sets.find(id)
-    merged[root] = merged.get(root)?.joined(patch) else patch
-  }
-
-  merged.values()
+  touching
+    .merge(patches, sets, (a, b) => a.joined(b))
     .filter(patch => patch.is_worth_reporting(@limits.noticeable))
     .map(patch => Detail {
       cause: if patch.is_bold { :hidden } else { :too_fine },
