@@ -136,7 +136,7 @@ fn run(options: Options) {
   pages = options.batch().map(batch => sheets.lay_out(design, batch))
   (picture, overlay) = match pages {
     some(laid) => (sheets.picture_page(design, laid), sheets.overlay_page(design, laid))
-    none => (sheets.picture(design), sheets.overlay(design))
+    none => (sheets.bare_picture(design), sheets.bare_overlay(design))
   }
 
   files: List<(Text, Text)> = [

@@ -1,6 +1,7 @@
 import vectors { vec2 }
 import ./design { Request }
 import ./drawing { Canvas, Drawing, Shape }
+import ./overlay { bar_count, spare_bars }
 import ./sketches { Ink, to_rows }
 import ./svg/frame
 import ./svg/geometry
@@ -53,7 +54,7 @@ test "the printed overlay shows each frame of the printed picture in turn" (
 ) {
   drawings = triangles.map(drawing_of)
   made = design_of(drawings, line)
-  (under, over) = (printed(picture(made)), printed(overlay(made)))
+  (under, over) = (printed(bare_picture(made)), printed(bare_overlay(made)))
   slit = over[0].find('#') else panic("an overlay has bars")
   expect slit * 100 >= line
 
@@ -96,7 +97,7 @@ fn check_true_size(dpi: Dpi, width: Int, height: Int, slide: Int, line: Length) 
   made = Design(request, [blank, blank])
   expect made.card == Card { width, height }
 
-  for (sheet, dots) in [(picture(made), width), (overlay(made), overlay_width(made))] {
+  for (sheet, dots) in [(bare_picture(made), width), (bare_overlay(made), overlay_width(made))] {
     root = tags.parse(sheet)[0]
     expect root.attributes.get("viewBox") == "0 0 {dots} {height}"
     expect root.attributes.get("preserveAspectRatio") == "none"
@@ -301,7 +302,7 @@ test "a page has the very pieces that are printed without one, and their marks" 
     copies: 1 + extra_copies,
   })
 
-  (under, over) = (printed(picture(made)), printed(overlay(made)))
+  (under, over) = (printed(bare_picture(made)), printed(bare_overlay(made)))
   (strip, frames) = (made.stripes.strip, made.frames.size)
   first_strips = "{"#".repeat(strip)}{".".repeat(strip * (frames - 1))}".repeat(card.width)
   for (page, cell, count) in [
@@ -394,7 +395,7 @@ test "the slits show just one frame while the overlay is off by up to the overla
   extra_slide: Extra,
 ) {
   made = overlapping_design(frames, slit, overlap, extra_slide)
-  (under, over) = (printed(picture(made)), printed(overlay(made)))
+  (under, over) = (printed(bare_picture(made)), printed(bare_overlay(made)))
   strip = slit + 2 * overlap
   expect over.all(row => row == over[0])
   bar = "#".repeat(frames * strip - slit)
@@ -423,7 +424,7 @@ test "the slits show just one frame while the overlay is off by up to the overla
 
 test "the preview slides the wider bars" (frames: Frames, slit: LineDots, overlap: Overlap) {
   made = overlapping_design(frames, slit, overlap, 0)
-  (shown, over, strip) = (preview(made), printed(overlay(made))[0], made.stripes.strip)
+  (shown, over, strip) = (preview(made), printed(bare_overlay(made))[0], made.stripes.strip)
   for step in 0..=frames {
     left = travel(made).shut + step * strip
     for x, mark in stopped_at(shown, left)[0].bytes {
@@ -439,7 +440,7 @@ test "an overlay's page has the wider bars, in the piece and in its bands" (
   overlap: Overlap,
 ) {
   made = overlapping_design(frames, slit, overlap, 0)
-  over = printed(overlay(made))
+  over = printed(bare_overlay(made))
   expect marked_pair(made, max(slit, 3)).1 == bordered(over, over[0], slit)
 }
 
