@@ -259,3 +259,12 @@ pub fn Design.new(request: Request, drawings: [Drawing]) -> Design {
   picture = raster.interleave(frames, stripes, card)
   Design { request, card, stripes, reel, frames, lost, picture }
 }
+
+// All that decides the size of a card's pieces. It's known before any frame is drawn.
+pub data Plan { request: Request, card: Card, stripes: Stripes }
+
+pub fn Design.plan(self) -> Plan {
+  claim result.request == @request and result.card == @card and result.stripes == @stripes
+
+  Plan { request: @request, card: @card, stripes: @stripes }
+}

@@ -1,4 +1,6 @@
 // Lays a batch of cards out on pages. Places are in dots from the page's top left corner.
+import ./design { Plan }
+import ./overlay
 import ./raster { Area }
 import ./stripes { Span }
 import ./units { Card, Dots, Dpi, Length, LengthOrZero, PageSize, SheetDots }
@@ -207,4 +209,24 @@ pub fn Layout.new(batch: Batch, dpi: Dpi, picture: Piece, overlay_width: SheetDo
     width: units.microns_to_hold(overlay.bordered_width() + margins, dpi),
     height: units.microns_to_hold(overlay.bordered_height() + margins, dpi),
   }
+}
+
+// Finds places for a card's pictures and overlays on their pages.
+pub fn lay_out(plan: Plan, batch: Batch) -> Layout {
+  // The places are the size of this card's pieces, and their marks suit its printer.
+  claim if succeeds {
+    result.pictures.piece.width == plan.card.width
+      and result.overlays.piece.width == overlay.width_of(plan)
+  }
+
+  claim if succeeds {
+    every grid in [result.pictures, result.overlays] {
+      grid.dpi == plan.request.dpi
+        and grid.piece.height == plan.card.height
+        and grid.piece.line * 25_400 >= plan.request.line.microns * plan.request.dpi
+    }
+  }
+
+  dpi = plan.request.dpi
+  Layout(batch, dpi, Piece(plan.card, plan.request.line, dpi), overlay.width_of(plan))
 }

@@ -133,7 +133,7 @@ fn run(options: Options) {
     fail Failure.bad_input(report.too_much_overlap(found, pitch))
   }
 
-  pages = options.batch().map(batch => sheets.lay_out(design, batch))
+  pages = options.batch().map(batch => layout.lay_out(design.plan(), batch))
   (picture, overlay) = match pages {
     some(laid) => (sheets.picture_page(design, laid), sheets.overlay_page(design, laid))
     none => (sheets.bare_picture(design), sheets.bare_overlay(design))

@@ -1,20 +1,17 @@
 // The overlay's geometry: how wide it is, where its bars are and how it slides, all in dots.
-import ./design { Design, Request }
-import ./stripes { Span, Stripes }
-import ./units { Card }
+import ./design { Design, Plan }
+import ./stripes { Span }
 
 // The bars that start off to the left of the card, so that it's covered all through the slide.
-pub fn spare_bars(request: Request, stripes: Stripes) -> Int {
-  request.slide.dots_to_cover(request.dpi).ceil_div(stripes.pitch())
+pub fn spare_bars(plan: Plan) -> Int {
+  plan.request.slide.dots_to_cover(plan.request.dpi).ceil_div(plan.stripes.pitch())
 }
 
-pub fn bars_needed(request: Request, card: Card, stripes: Stripes) -> Int {
-  card.width.ceil_div(stripes.pitch()) + spare_bars(request, stripes)
+pub fn bar_count(plan: Plan) -> Int {
+  plan.card.width.ceil_div(plan.stripes.pitch()) + spare_bars(plan)
 }
 
-pub fn bar_count(design: Design) -> Int { bars_needed(design.request, design.card, design.stripes) }
-
-pub fn overlay_width(design: Design) -> Int { bar_count(design) * design.stripes.pitch() }
+pub fn width_of(plan: Plan) -> Int { bar_count(plan) * plan.stripes.pitch() }
 
 // Where the overlay's left edge lies, from the card's, when the card is shut and when it's open.
 pub data Travel { shut: Int, open: Int }
@@ -32,9 +29,9 @@ pub fn travel(design: Design) -> Travel {
 
   // No part of the card is ever bare, where all the frames would show at once.
   claim result.shut * 25_400 + slide <= 0
-  claim result.shut + overlay_width(design) >= design.card.width
+  claim result.shut + width_of(design.plan()) >= design.card.width
 
-  shut = -spare_bars(design.request, design.stripes) * design.stripes.pitch()
+  shut = -spare_bars(design.plan()) * design.stripes.pitch()
   steps = design.request.slide.dots_within(design.request.dpi) / design.stripes.strip
   Travel { shut, open: shut + steps * design.stripes.strip }
 }
@@ -46,16 +43,16 @@ pub fn bar_spans(design: Design) -> List<Span> {
   claim every bar in result {
     bar.start * 25_400 >= line
       and (bar.end - bar.start) * 25_400 >= line
-      and bar.end <= overlay_width(design)
+      and bar.end <= width_of(design.plan())
   }
 
   claim every index in 1..result.size {
     (result[index].start - result[index - 1].end) * 25_400 >= line
   }
 
-  List.filled_by(bar_count(design), index => {
+  List.filled_by(bar_count(design.plan()), index => {
     bar = design.stripes.bar(index)
-    Span { ..bar, end: min(bar.end, overlay_width(design)) }
+    Span { ..bar, end: min(bar.end, width_of(design.plan())) }
   })
 }
 
@@ -66,7 +63,7 @@ pub proof fn slits_show_one_frame(design: Design, steps: Size, off: Int, column:
   spec place = travel(design).shut + steps * design.stripes.strip
 
   require place <= travel(design).open and off.abs() <= design.stripes.overlap
-  require 0 <= column - place - off < overlay_width(design)
+  require 0 <= column - place - off < width_of(design.plan())
   require every bar in bar_spans(design) { not (bar.start <= column - place - off < bar.end) }
 
   claim design.stripes.frame_at(column) == steps % design.stripes.frames
@@ -75,12 +72,12 @@ pub proof fn slits_show_one_frame(design: Design, steps: Size, off: Int, column:
   spec pattern = design.stripes
   spec at = column - place - off
   spec index = at / pattern.pitch()
-  prove 0 <= index < bar_count(design)
+  prove 0 <= index < bar_count(design.plan())
   prove at < bar_spans(design)[index].start
   prove if index > 0 { at >= bar_spans(design)[index - 1].end }
   prove place <= 0
   prove 0 <= column - place - index * pattern.pitch() < pattern.strip
 
-  spec round = index - spare_bars(design.request, design.stripes) + steps / pattern.frames
+  spec round = index - spare_bars(design.plan()) + steps / pattern.frames
   stripes.strips_repeat_in_order(pattern, round, steps % pattern.frames, column)
 }

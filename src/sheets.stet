@@ -1,12 +1,11 @@
 // Writes the SVG files. Their unit is the printer's dot, so every edge is a whole number. They hold
 // nothing of the input but numbers, so there's nothing to escape.
-import ./design { Design, Request }
-import ./layout { Batch, Grid, Layout, Piece }
+import ./design { Design }
+import ./layout { Grid, Layout }
 import ./marks
-import ./overlay { Travel, bar_spans, bars_needed, overlay_width, travel }
+import ./overlay { Travel }
 import ./raster { Area, Color, Raster }
-import ./stripes { Stripes }
-import ./units { Card, Dpi, PageSize }
+import ./units { Dpi, PageSize }
 
 // What the card lies on, in the files that are meant for a screen.
 const backdrop: Color = 0xe6dcc8
@@ -53,42 +52,13 @@ pub fn bare_picture(design: Design) -> Text {
 }
 
 fn bars(design: Design) -> Text {
-  rectangles = bar_spans(design).map(bar => rectangle(bar.start, 0, bar.size(), design.card.height))
+  rectangles =
+    overlay.bar_spans(design).map(bar => rectangle(bar.start, 0, bar.size(), design.card.height))
   filled_path(raster.black, rectangles.join(""))
 }
 
 pub fn bare_overlay(design: Design) -> Text {
-  for_print(overlay_width(design), design.card.height, design.request.dpi, bars(design))
-}
-
-// Finds places for the design's pictures and overlays on their pages.
-pub fn lay_out(design: Design, batch: Batch) -> Layout {
-  // The places are the size of this design's pieces, and their marks suit its printer.
-  claim if succeeds {
-    result.pictures.piece.width == design.card.width
-      and result.overlays.piece.width == overlay_width(design)
-  }
-
-  claim if succeeds {
-    every grid in [result.pictures, result.overlays] {
-      grid.dpi == design.request.dpi
-        and grid.piece.height == design.card.height
-        and grid.piece.line * 25_400 >= design.request.line.microns * design.request.dpi
-    }
-  }
-
-  dpi = design.request.dpi
-  Layout(batch, dpi, Piece(design.card, design.request.line, dpi), overlay_width(design))
-}
-
-// Returns whether a card with these stripes would fit on the pages, without making it.
-pub fn fits(request: Request, card: Card, stripes: Stripes, batch: Batch) -> Bool {
-  width = bars_needed(request, card, stripes) * stripes.pitch()
-  _ = Layout(batch, request.dpi, Piece(card, request.line, request.dpi), width) catch _ {
-    return false
-  }
-
-  true
+  for_print(overlay.width_of(design.plan()), design.card.height, design.request.dpi, bars(design))
 }
 
 // Wraps a page of pieces. The piece is written once, since it may be large and have a thousand
@@ -133,12 +103,12 @@ const seconds_per_frame = 0.125
 // Shows the overlay sliding to the right as the card opens, and back as it closes.
 pub fn preview(design: Design) -> Text {
   (card, strip) = (design.card, design.stripes.strip)
-  Travel { shut, open } = travel(design)
+  Travel { shut, open } = overlay.travel(design)
   steps = (open - shut) / strip
 
   // Every strip gets the same whole number of pixels, or the screen would add bands of its own.
   margin = design.stripes.pitch()
-  width = overlay_width(design) + steps * strip + 2 * margin
+  width = overlay.width_of(design.plan()) + steps * strip + 2 * margin
   height = card.height.round_up(strip) + 2 * margin
   zoom = max(preview_pixels * strip / max(width, height), 1)
 

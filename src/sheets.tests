@@ -1,7 +1,7 @@
 import vectors { vec2 }
 import ./design { Request }
 import ./drawing { Canvas, Drawing, Shape }
-import ./overlay { bar_count, spare_bars }
+import ./layout { Batch, lay_out }
 import ./sketches { Ink, to_rows }
 import ./svg/frame
 import ./svg/geometry
@@ -59,7 +59,7 @@ test "the printed overlay shows each frame of the printed picture in turn" (
   expect slit * 100 >= line
 
   kept = made.reel.kept
-  start = spare_bars(made.request, made.stripes) * slit * kept.size
+  start = overlay.spare_bars(made.plan()) * slit * kept.size
   for step in 0..=20 / slit {
     wanted = to_rows(drawings[kept[step % kept.size]].render(card))
     for y in 0..card.height {
@@ -97,7 +97,10 @@ fn check_true_size(dpi: Dpi, width: Int, height: Int, slide: Int, line: Length) 
   made = Design(request, [blank, blank])
   expect made.card == Card { width, height }
 
-  for (sheet, dots) in [(bare_picture(made), width), (bare_overlay(made), overlay_width(made))] {
+  for (sheet, dots) in [
+    (bare_picture(made), width),
+    (bare_overlay(made), overlay.width_of(made.plan())),
+  ] {
     root = tags.parse(sheet)[0]
     expect root.attributes.get("viewBox") == "0 0 {dots} {height}"
     expect root.attributes.get("preserveAspectRatio") == "none"
@@ -181,7 +184,7 @@ test "the preview shows one frame at each step of its slide, in turn" (
   // The card and the overlay stay in view, and each strip is a whole number of pixels.
   [left, top, width, height] =
     whole_numbers(attribute(all[0], "viewBox")) else panic("four numbers")
-  expect left <= shut and open + overlay_width(made) <= left + width
+  expect left <= shut and open + overlay.width_of(made.plan()) <= left + width
   expect top <= 0 and card.height <= top + height
   (across, down) =
     (whole_numbers(attribute(all[0], "width"))[0], whole_numbers(attribute(all[0], "height"))[0])
@@ -296,7 +299,7 @@ test "a page has the very pieces that are printed without one, and their marks" 
   extra_copies: Extra,
 ) {
   made = coarse_design(triangles, line, extra_pitch)
-  pages = lay_out(made, Batch {
+  pages = lay_out(made.plan(), Batch {
     page: PageSize { width: at_25_dpi(170), height: at_25_dpi(75) },
     margin: units.LengthOrZero { microns: margin * at_25_dpi(1).microns },
     copies: 1 + extra_copies,
@@ -315,9 +318,9 @@ test "a page has the very pieces that are printed without one, and their marks" 
 
 // Returns the pages for one card, each just large enough for an overlay.
 fn marked_pair(made: Design, step: Int) -> (List<Text>, List<Text>) {
-  (width, height) = (overlay_width(made) + 4 * step, card.height + 4 * step)
+  (width, height) = (overlay.width_of(made.plan()) + 4 * step, card.height + 4 * step)
   page = PageSize { width: at_25_dpi(width), height: at_25_dpi(height) }
-  pages = lay_out(made, Batch { page, margin: units.LengthOrZero { microns: 0 }, copies: 1 })
+  pages = lay_out(made.plan(), Batch { page, margin: units.LengthOrZero { microns: 0 }, copies: 1 })
   (printed_page(picture_page(made, pages)), printed_page(overlay_page(made, pages)))
 }
 
@@ -344,7 +347,7 @@ test "an overlay on the first frame turns the bands solid black, and on no other
   (step, strip, pitch) = (max(line, 3), made.stripes.strip, made.stripes.pitch())
   (under, over) = marked_pair(made, step)
   for moved in 0..made.frames.size {
-    shift = -(travel(made).shut + moved * strip)
+    shift = -(overlay.travel(made).shut + moved * strip)
     for y in [0, step - 1, under.size - step, under.size - 1] {
       var is_solid = true
 
@@ -400,11 +403,11 @@ test "the slits show just one frame while the overlay is off by up to the overla
   expect over.all(row => row == over[0])
   bar = "#".repeat(frames * strip - slit)
   expect over[0]
-    == "{".".repeat(overlap)}{"{".".repeat(slit)}{bar}".repeat(bar_count(made))}".first_bytes(
-      overlay_width(made)
+    == "{".".repeat(overlap)}{"{".".repeat(slit)}{bar}".repeat(overlay.bar_count(made.plan()))}".first_bytes(
+      overlay.width_of(made.plan())
     )
 
-  Travel { shut, open } = travel(made)
+  Travel { shut, open } = overlay.travel(made)
   for step in 0..=(open - shut) / strip {
     for off in -overlap - 1..=overlap + 1 {
       left = shut + step * strip + off
@@ -426,7 +429,7 @@ test "the preview slides the wider bars" (frames: Frames, slit: LineDots, overla
   made = overlapping_design(frames, slit, overlap, 0)
   (shown, over, strip) = (preview(made), printed(bare_overlay(made))[0], made.stripes.strip)
   for step in 0..=frames {
-    left = travel(made).shut + step * strip
+    left = overlay.travel(made).shut + step * strip
     for x, mark in stopped_at(shown, left)[0].bytes {
       ink = if x < card.width / strip * strip { inks[x / strip % frames].mark } else { '.' }
       expect mark == if over[x - left] == '#' { 'r' } else { ink }
