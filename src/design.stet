@@ -39,12 +39,12 @@ pub fn Request.card(self) -> Card {
 }
 
 // A pitch that's longer than the slide would have frames that never come into view.
-fn Request.max_pitch(self, card: Card) -> Size {
+pub fn Request.max_pitch(self, card: Card) -> Size {
   wanted = @pitch?.dots_within(@dpi) else (card.width / fewest_slits)
   min(wanted, min(@slide.dots_within(@dpi), card.width))
 }
 
-fn Request.limits(self) -> Limits {
+pub fn Request.limits(self) -> Limits {
   Limits { line: @line.dots_to_cover(@dpi), noticeable: noticeable.dots_to_cover(@dpi) }
 }
 
@@ -102,9 +102,9 @@ fn Request.overlapped(self, stripes: Stripes) -> Stripes {
 }
 
 // A pattern, and the details that each frame would lose to it.
-data Trial { stripes: Stripes, lost: List<List<Detail>>, dots_lost: Int }
+pub data Trial { stripes: Stripes, lost: List<List<Detail>>, dots_lost: Int }
 
-fn Trial.new(stripes: Stripes, rows: [Rows]) -> Trial {
+pub fn Trial.new(stripes: Stripes, rows: [Rows]) -> Trial {
   claim result.stripes == stripes
 
   lost = List.filled_by(rows.size, place => rows[place].lost(place, stripes))
@@ -125,37 +125,6 @@ fn best_trial(choices: [Stripes], rows: [Rows]) -> Trial {
   }
 
   best
-}
-
-// Returns patterns that allow the overlap, and that would be picked if they just filled the pitch,
-// since no finer strips lose less. They come finest first, with `fewest` frames and then with as
-// many as any pitch has room for.
-pub fn promising_stripes(
-  request: Request,
-  drawings: [Drawing],
-  fewest: FrameCount,
-) -> List<Stripes> {
-  (card, limits) = (request.card(), request.limits())
-  longest = Request { ..request, pitch: request.slide }.max_pitch(card)
-  most = min(drawings.size, longest / limits.line)
-  needed = limits.line + 2 * request.overlap.dots_to_cover(request.dpi)
-  given = drawings.map(drawing => drawing.render(card))
-  differences = Differences(given)
-  var found = List<Stripes>()
-  for count in Set.of([fewest, most]) {
-    // A pitch with room for one more frame would be given it.
-    max_pitch = if count == most { longest } else { (count + 1) * limits.line - 1 }
-    if count * needed > max_pitch { continue }
-    rows = cut_to(count, copy differences).kept.map(frame => Rows(given[frame], limits))
-    var least = Int.max_value()
-    for stripes in candidates(count, request.line, request.dpi, max_pitch, max_pitch).reversed() {
-      lost = Trial(stripes, rows).dots_lost
-      if lost <= least and stripes.strip >= needed { found.push(stripes) }
-      least = min(least, lost)
-    }
-  }
-
-  found
 }
 
 pub type Design {
