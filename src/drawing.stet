@@ -28,6 +28,11 @@ data Crossing { x: Int, y: Int, turn: Int }
 
 // Where a dot is looked at. Round numbers often put an edge on its very center, and then rounding
 // errors would decide, and could give the dot to neither of two shapes that meet there.
+//
+// The two nudges differ so that the point also leaves a slanted edge through the center. If they
+// were equal, it would stay on a diagonal. They may change, but their ratio mustn't be a slope that
+// round numbers give, and both must be far more than `precision` in edges.stet. README.md promises
+// that they're at most about a millionth of a dot.
 const center = vec2(0.5 + 1.0e-8, 0.5 + 0.987e-6)
 
 // These return the first dot whose center is at or past a coordinate, clipped to the canvas.
@@ -52,8 +57,9 @@ pub fn Canvas.new(low: Point, high: Point, card: Card) -> Canvas {
   Canvas { low, high, dots: part_between(Area { across, down }, low, high) }
 }
 
-// Returns the canvas's dots that lie between two corners, or within `margin` of that.
-pub fn Canvas.dots_around(self, low: Point, high: Point, margin: F64) -> Area {
+// Returns the canvas's dots that a box with these corners touches, and `extra` more on every side.
+pub fn Canvas.dots_around(self, low: Point, high: Point, extra: Size = 0) -> Area {
+  margin = 0.5 + F64(extra)  // A dot reaches half a dot from its center.
   part_between(@dots, low - vec2(margin, margin), high + vec2(margin, margin))
 }
 

@@ -3,30 +3,43 @@ import /src/drawing { Canvas, Drawing, Outline, Point, Shape, corners }
 import /src/raster { Area, Color, Raster }
 import ./probes
 
+// An outline that's thinner than about this, in dots, is a straight line that rounding has bent. It
+// has to be well above the rounding error of a coordinate, and far below any shape that's drawn.
+const thinnest = 1.0e-9
+
 // Returns the dots around an outline, unless it's off the canvas or has no inside but for rounding.
 fn surroundings(outline: Outline, canvas: Canvas) -> Area? {
   (low, high) = try corners(outline)
-  (first, least) = (outline[0].from, 1.0e-9 * (high - low).length())
+  (first, least) = (outline[0].from, thinnest * (high - low).length())
   segments = outline.flat_map(edge => edge.segments())
   is_on_canvas = segments.any(segment => canvas.is_crossed(segment.from, segment.to))
   has_inside =
     segments.any(segment => (segment.from - first).cross(segment.to - first).abs() > least)
   if not (is_on_canvas and has_inside) { return none }
-  canvas.dots_around(low, high, 0.5)
+  canvas.dots_around(low, high)
 }
+
+// The box around a slanted line has dots that the line misses, so the line is halved until it's
+// this many dots long. Another color that's as near as that may count as on the line, which errs
+// toward a report. A smaller number is more exact and slower, and nothing else depends on it.
+const shortest_half = 0.1
 
 // Returns whether every dot that a straight line passes through has a color.
 fn is_inked_along(from: Point, to: Point, color: Color, canvas: Canvas, picture: Raster) -> Bool {
-  if picture.is_all(color, canvas.dots_around(from.min(to), from.max(to), 0.5)) { return true }
+  if picture.is_all(color, canvas.dots_around(from.min(to), from.max(to))) { return true }
   middle = from.mix(to, 0.5)
-  (to - from).length() > 0.1
+  (to - from).length() > shortest_half
     and is_inked_along(from, middle, color, canvas, picture)
     and is_inked_along(middle, to, color, canvas, picture)
 }
 
+// The first edge nearly always has the inside next to it, and each try goes round the whole
+// outline, so only a few are tried. This needn't agree with `segments_tried` in slivers.stet.
+const edges_tried = 8
+
 // Returns a point that's just inside an outline, unless it's too fine to find one.
 fn point_inside(outline: Outline) -> Point? {
-  outline.first_items(8)
+  outline.first_items(edges_tried)
     .flat_map(edge => edge.segments()[0].sides())
     .first_where(side => probes.winding(outline, side) != 0)
 }

@@ -11,6 +11,11 @@ const segments_tried = 8
 // A segment that's shorter than this, in dots, is left by rounding and could point any way.
 const shortest = 1.0e-6
 
+// To see whether an edge shows, this many dots are looked at on every side of the one that it's in.
+// One is the fewest that reaches a dot's center on both sides of the edge, wherever it lies. More
+// would take the edges of other shapes for this one.
+const dots_beside = 1
+
 fn color_of(drawn: Drawing, shape: Size?) -> Color {
   shape.map(at => drawn.shapes[at].color) else raster.paper
 }
@@ -19,7 +24,7 @@ fn color_of(drawn: Drawing, shape: Size?) -> Color {
 fn is_unprinted(shape: Shape, canvas: Canvas, picture: Raster) -> Bool {
   shape.color != raster.paper and shape.outlines.all(outline => {
     (low, high) = corners(outline) else return true
-    not picture.has(shape.color, canvas.dots_around(low, high, 0.5))
+    not picture.has(shape.color, canvas.dots_around(low, high))
   })
 }
 
@@ -35,7 +40,7 @@ fn spots_of(outline: Outline, color: Color, canvas: Canvas, picture: Raster) -> 
       continue
     }
 
-    around = canvas.dots_around(segment.middle, segment.middle, 1.5)
+    around = canvas.dots_around(segment.middle, segment.middle, dots_beside)
     is_inked = picture.has(color, around)
     if is_inked and not picture.is_all(color, around) { return [] }
     spots.push(Spot { segment, is_inked })
@@ -70,8 +75,7 @@ pub fn find(drawn: Drawing, picture: Raster) -> List<Area> {
     if tops[side] == place or probes.winding(shape.outlines[part], points[side]) != 0 {
       _ = lost.add((place, part))
     } else if tops[side] is some(under) {
-      seam =
-        drawn.canvas.dots_around(segment.from.min(segment.to), segment.from.max(segment.to), 0.5)
+      seam = drawn.canvas.dots_around(segment.from.min(segment.to), segment.from.max(segment.to))
       seams[under] = seams.get(under)?.joined(seam) else seam
     }
   }
@@ -79,7 +83,7 @@ pub fn find(drawn: Drawing, picture: Raster) -> List<Area> {
   var found = List<Area>()
   for (place, part) in lost {
     (low, high) = corners(drawn.shapes[place].outlines[part]) else panic("it has a segment")
-    found.push(drawn.canvas.dots_around(low, high, 0.5))
+    found.push(drawn.canvas.dots_around(low, high))
     _ = seams.swap_remove(place)
   }
 
