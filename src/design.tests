@@ -1,8 +1,8 @@
 import vectors { vec2 }
-import ./drawing { Canvas, Outline, Point, Shape }
+import ./drawing { Outline, Point, Shape }
 import ./pen { Transform }
 import ./raster { Area }
-import ./sketches { Ink, polygon }
+import ./sketches { Ink, drawing_on, polygon, shape }
 import ./svg/frame
 
 // At 127 dpi a dot is 0.2 mm, so this card is 60 dots square, its line is 2 and 2 mm takes 10.
@@ -21,22 +21,21 @@ type Thickness = Int where 12 <= it <= 60  // In hundredths of a dot.
 // Turns a figure about the middle of the card, and moves it by part of a dot.
 data Pose { degrees: Degrees, is_square: Bool, right: Hundredths, down: Hundredths }
 
-fn Pose.place(self, corners: [(F64, F64)]) -> List<Point> {
+fn Pose.apply(self, point: Point) -> Point {
   turn = Transform.rotation(F64(if @is_square { @degrees / 90 * 90 } else { @degrees }))
-  origin = vec2(30.0 + F64(@right) / 100.0, 30.0 + F64(@down) / 100.0)
-  corners.map(((x, y)) => turn.apply(vec2(x, y)) + origin)
+  turn.apply(point) + vec2(30.0 + F64(@right) / 100.0, 30.0 + F64(@down) / 100.0)
 }
 
-fn Pose.box(self, left: F64, top: F64, right: F64, bottom: F64) -> Outline {
-  polygon(@place([(left, top), (right, top), (right, bottom), (left, bottom)]))
+fn Pose.place(self, corners: [(F64, F64)]) -> List<Point> {
+  corners.map(((x, y)) => @apply(vec2(x, y)))
 }
 
-fn shape(outline: Outline, ink: Ink) -> Shape {
-  Shape { outlines: [outline], color: ink.color, rule: :nonzero }
+fn Pose.rectangle(self, left: F64, top: F64, right: F64, bottom: F64) -> Outline {
+  sketches.rectangle(left, top, right, bottom).map(edge => edge.moved(point => @apply(point)))
 }
 
 fn lost_from(shapes: List<Shape>) -> List<Detail> {
-  drawn = Drawing { canvas: Canvas(vec2(0.0, 0.0), vec2(60.0, 60.0), request.card()), shapes }
+  drawn = drawing_on(request.card(), shapes)
   Design(request, [drawn, drawn]).lost[0]
 }
 
@@ -67,12 +66,12 @@ test "a long hairline is ringed from end to end, however it's made and however i
     (0.0, 6.0),
     (-12.0, 6.0),
   ]))
-  block = shape(pose.box(-12.0, 0.0, 18.0, 20.0), :black)
+  block = shape([pose.rectangle(-12.0, 0.0, 18.0, 20.0)], :black)
   shapes: List<Shape> = each(
-    [shape(whisker, :black)],
-    [shape(pose.box(-99.0, -99.0, 99.0, 99.0), :red), shape(whisker, :white)],
-    [block, shape(pose.box(0.0, hair, 20.0, 10.0), each(Ink.white, Ink.red))],
-    [block, shape(pose.box(0.0, -12.0, 18.0, -hair), :black)],
+    [shape([whisker], :black)],
+    [shape([pose.rectangle(-99.0, -99.0, 99.0, 99.0)], :red), shape([whisker], :white)],
+    [block, shape([pose.rectangle(0.0, hair, 20.0, 10.0)], each(Ink.white, Ink.red))],
+    [block, shape([pose.rectangle(0.0, -12.0, 18.0, -hair)], :black)],
   )
 
   lost = lost_from(shapes)
@@ -80,21 +79,12 @@ test "a long hairline is ringed from end to end, however it's made and however i
 }
 
 fn check_short_hairline(pose: Pose) {
-  bar = shape(pose.box(-10.0, 0.0, 5.0, 10.0), :black)
-  cover = shape(
-    polygon(pose.place([
-      (-12.0, -2.0),
-      (0.0, -2.0),
-      (0.0, 0.2),
-      (7.0, 0.2),
-      (7.0, 12.0),
-      (-12.0, 12.0),
-    ])),
-    :white,
-  )
+  bar = shape([pose.rectangle(-10.0, 0.0, 5.0, 10.0)], :black)
+  corners = [(-12.0, -2.0), (0.0, -2.0), (0.0, 0.2), (7.0, 0.2), (7.0, 12.0), (-12.0, 12.0)]
+  cover = shape([polygon(pose.place(corners))], :white)
   expect is_ringed(pose.place([(2.5, 0.0)])[0], lost_from([bar, cover]))
 
-  notch = shape(pose.box(0.0, 0.2, 7.0, 12.0), :white)
+  notch = shape([pose.rectangle(0.0, 0.2, 7.0, 12.0)], :white)
   expect lost_from([bar, notch]).all(is_in_dots)
 }
 
@@ -117,11 +107,11 @@ test "the corners of bold shapes, and seams that rounding leaves, aren't taken f
   pose: Pose,
 ) {
   shapes: List<Shape> = each(
-    [shape(pose.box(-15.0, -15.0, 15.0, 15.0), :black)],
-    [shape(polygon(pose.place([(-15.0, -15.0), (20.0, 0.0), (-15.0, 15.0)])), :red)],
+    [shape([pose.rectangle(-15.0, -15.0, 15.0, 15.0)], :black)],
+    [shape([polygon(pose.place([(-15.0, -15.0), (20.0, 0.0), (-15.0, 15.0)]))], :red)],
     [
-      shape(pose.box(-15.0, -15.0, 0.0, 15.0), :red),
-      shape(pose.box(0.05, -15.0, 15.0, 15.0), :black),
+      shape([pose.rectangle(-15.0, -15.0, 0.0, 15.0)], :red),
+      shape([pose.rectangle(0.05, -15.0, 15.0, 15.0)], :black),
     ],
   )
 
@@ -137,7 +127,7 @@ fn tiling(pose: Pose, reach: F64, count: Tiles, seam: Seam) -> List<Outline> {
   (side, inset) = (2.0 * reach / F64(count), F64(seam) / 2000.0)
   List.filled_by(count * count, at => {
     (left, top) = (F64(at % count) * side - reach, F64(at / count) * side - reach)
-    pose.box(left + inset, top + inset, left + side - inset, top + side - inset)
+    pose.rectangle(left + inset, top + inset, left + side - inset, top + side - inset)
   })
 }
 
@@ -148,20 +138,19 @@ test "tiles that print whole aren't reported, whatever rounding leaves beside th
   count: Tiles,
   seam: Seam,
 ) {
-  ground = shape(upright.box(-30.0, -30.0, 30.0, 30.0), :red)
+  ground = shape([upright.rectangle(-30.0, -30.0, 30.0, 30.0)], :red)
   (under, tiles): (List<Shape>, List<Outline>) = each(
     ([], tiling(upright, 30.0, count, seam)),
     ([Shape { ..ground, color: raster.paper }], tiling(upright, 30.0, count, seam)),
     ([], tiling(pose, 18.0, count, seam)),
     ([ground], tiling(pose, 18.0, count, seam)),
     (
-      tiling(pose, 18.0, count, seam).map(tile => shape(tile, :white)),
+      tiling(pose, 18.0, count, seam).map(tile => shape([tile], :white)),
       tiling(pose, 18.0, count, seam),
     ),
   )
-  over: List<Shape> = each(tiles.map(tile => shape(tile, :black)), [
-    Shape { outlines: tiles, color: raster.black, rule: :evenodd },
-  ])
+  over: List<Shape> =
+    each(tiles.map(tile => shape([tile], :black)), [shape(tiles, :black, :evenodd)])
 
   // A seam that happens to cross a dot's center does leave a speck. One that's slanted can be a
   // tenth of a dot along a row or a column, and then a bit of it counts, but never a whole tile.
@@ -176,22 +165,19 @@ test "a shape or a hole that's left no wider than a seam is still reported" (
   seam: Seam,
 ) {
   thin = F64(seam) / 1000.0
-  (ground, outer) = (pose.box(-99.0, -99.0, 99.0, 99.0), pose.box(-12.0, -12.0, 12.0, 12.0))
-  inner = pose.box(thin - 12.0, thin - 12.0, 12.0 - thin, 12.0 - thin)
+  (ground, outer) =
+    (pose.rectangle(-99.0, -99.0, 99.0, 99.0), pose.rectangle(-12.0, -12.0, 12.0, 12.0))
+  inner = pose.rectangle(thin - 12.0, thin - 12.0, 12.0 - thin, 12.0 - thin)
   shapes: List<Shape> = each(
-    [shape(outer, :red), shape(inner, :white)],
-    [shape(ground, :black), shape(outer, each(Ink.white, Ink.red)), shape(inner, :black)],
-    [Shape { outlines: [ground, outer, inner], color: raster.black, rule: :evenodd }],
+    [shape([outer], :red), shape([inner], :white)],
+    [shape([ground], :black), shape([outer], each(Ink.white, Ink.red)), shape([inner], :black)],
+    [shape([ground, outer, inner], :black, :evenodd)],
     // None of the red shape's own edges shows.
+    [shape([ground], :red), shape([ground, outer], :black, :evenodd), shape([inner], :black)],
     [
-      shape(ground, :red),
-      Shape { outlines: [ground, outer], color: raster.black, rule: :evenodd },
-      shape(inner, :black),
-    ],
-    [
-      shape(ground, :red),
-      shape(pose.box(-99.0, -99.0, -12.0, 99.0), :black),
-      shape(pose.box(thin - 12.0, -99.0, 99.0, 99.0), :black),
+      shape([ground], :red),
+      shape([pose.rectangle(-99.0, -99.0, -12.0, 99.0)], :black),
+      shape([pose.rectangle(thin - 12.0, -99.0, 99.0, 99.0)], :black),
     ],
   )
 
@@ -300,7 +286,7 @@ test "tiles that meet leave no bare dot, whatever their unit" (count: Count, ten
 }
 
 fn crosses_a_dot(outline: Outline) -> Bool {
-  not is_too_small(Drawing { ..parsed(""), shapes: [shape(outline, :black)] })
+  not is_too_small(drawing_on(request.card(), [shape([outline], :black)]))
 }
 
 test "a hairline is reported unless its ink is printed all along it" (
@@ -309,15 +295,15 @@ test "a hairline is reported unless its ink is printed all along it" (
   length: Radius,
 ) {
   (thin, half) = (F64(seam) / 1000.0, F64(length) / 2.0)
-  (block, hair) = (pose.box(-18.0, -4.0, 18.0, 4.0), pose.box(-half, 0.0, half, thin))
-  stub = pose.box(-18.0, -4.0, -half - 2.0, 4.0)
+  (block, hair) = (pose.rectangle(-18.0, -4.0, 18.0, 4.0), pose.rectangle(-half, 0.0, half, thin))
+  stub = pose.rectangle(-18.0, -4.0, -half - 2.0, 4.0)
   (shapes, is_whole): (List<Shape>, Bool) = each(
-    ([shape(block, :black), shape(hair, :black)], true),
-    ([shape(hair, :red), shape(block, :red)], true),
-    ([Shape { outlines: [block, hair], color: raster.black, rule: :nonzero }], true),
-    ([Shape { outlines: [block, hair], color: raster.black, rule: :evenodd }], false),
-    ([shape(block, :black), shape(hair, :red)], false),
-    ([shape(stub, :black), shape(pose.box(-17.0, 0.0, half, thin), :black)], false),
+    ([shape([block], :black), shape([hair], :black)], true),
+    ([shape([hair], :red), shape([block], :red)], true),
+    ([shape([block, hair], :black, :nonzero)], true),
+    ([shape([block, hair], :black, :evenodd)], false),
+    ([shape([block], :black), shape([hair], :red)], false),
+    ([shape([stub], :black), shape([pose.rectangle(-17.0, 0.0, half, thin)], :black)], false),
   )
 
   // One that happens to cross a dot's center is judged by that dot, as other tests show.

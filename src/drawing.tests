@@ -1,28 +1,24 @@
 import ./lost/fine_outlines
-import ./sketches { polygon, to_rows }
+import ./sketches { drawing_on, polygon, rectangle, shape, to_rows }
 
 const card = Card { width: 6, height: 4 }
 const whole_card = Canvas(vec2(0.0, 0.0), vec2(6.0, 4.0), card)
-
-fn rectangle(left: F64, top: F64, right: F64, bottom: F64) -> Outline {
-  polygon([vec2(left, top), vec2(right, top), vec2(right, bottom), vec2(left, bottom)])
-}
 
 fn rows_of(shapes: List<Shape>, canvas: Canvas = whole_card) -> List<Text> {
   to_rows(Drawing { canvas, shapes }.render(card))
 }
 
 test "later shapes cover earlier ones, and all are clipped to the canvas" {
-  under = Shape { outlines: [rectangle(-9.0, -9.0, 3.4, 2.6)], color: 0, rule: :nonzero }
-  over = Shape { outlines: [rectangle(2.0, 1.0, 99.0, 2.0)], color: 0xff0000, rule: :nonzero }
+  under = shape([rectangle(-9.0, -9.0, 3.4, 2.6)], :black)
+  over = shape([rectangle(2.0, 1.0, 99.0, 2.0)], :red)
   canvas = Canvas(vec2(1.0, 0.0), vec2(5.0, 4.0), card)
   expect rows_of([under, over], canvas) == [".##...", ".#rrr.", ".##...", "......"]
 }
 
 test "the fill rule decides whether an inner outline is a hole" {
   outlines: List<Outline> = [rectangle(0.0, 0.0, 4.0, 3.0), rectangle(1.0, 1.0, 3.0, 2.0)]
-  expect rows_of([Shape { outlines, color: 0, rule: :evenodd }])[1] == "#..#.."
-  expect rows_of([Shape { outlines, color: 0, rule: :nonzero }])[1] == "####.."
+  expect rows_of([shape(outlines, :black, :evenodd)])[1] == "#..#.."
+  expect rows_of([shape(outlines, :black, :nonzero)])[1] == "####.."
 }
 
 type Corner = Int where -2 <= it <= 8
@@ -34,7 +30,7 @@ test "a dot is covered if the outline winds around it" (
 ) {
   // The small shift keeps every edge off the dots' centers, where the angles would be ambiguous.
   outline = corners.map(((x, y)) => vec2(F64(x) + 0.01, F64(y)))
-  rows = rows_of([Shape { outlines: [polygon(outline)], color: 0, rule }])
+  rows = rows_of([shape([polygon(outline)], :black, rule)])
   for y in 0..4 {
     for x in 0..6 {
       center = vec2(F64(x) + 0.5, F64(y) + 0.5)
@@ -51,8 +47,7 @@ test "a dot is covered if the outline winds around it" (
 }
 
 fn missed(outlines: List<Outline>) -> List<Area> {
-  shape = Shape { outlines, color: 0, rule: :evenodd }
-  drawn = Drawing { canvas: whole_card, shapes: [shape] }
+  drawn = drawing_on(card, [shape(outlines, :black, :evenodd)])
   fine_outlines.find(drawn, drawn.render(card))
 }
 
@@ -81,7 +76,7 @@ test "a rectangle that's on the canvas covers a dot or is found" (
   outline = rectangle(F64(left) / 10.0, F64(top) / 10.0, F64(right) / 10.0, F64(bottom) / 10.0)
   drawn = Drawing {
     canvas: Canvas(vec2(F64(margin) / 10.0, 0.0), vec2(F64(60 - margin) / 10.0, 4.0), card),
-    shapes: [Shape { outlines: [outline], color: 0, rule: :nonzero }],
+    shapes: [shape([outline], :black)],
   }
 
   is_on_canvas = max(left, margin) < min(right, 60 - margin) and max(top, 0) < min(bottom, 40)

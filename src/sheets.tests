@@ -1,12 +1,12 @@
 import vectors { vec2 }
 import ./design { Request }
-import ./drawing { Canvas, Drawing, Shape }
+import ./drawing { Drawing }
 import ./layout { Batch, lay_out }
-import ./sketches { Ink, to_rows }
+import ./sketches { Ink, drawing_on, polygon, shape, to_rows }
 import ./svg/frame
 import ./svg/geometry
 import ./svg/tags
-import ./units { Card, CardSize, Dpi, Length }
+import ./units { Card, CardSize, Dpi, Length, LengthOrZero }
 
 const card = Card { width: 41, height: 6 }
 
@@ -16,28 +16,38 @@ type Triangles = List<Triangle> where 2 <= it.size <= 8
 type LineMicrons = Int where 1 <= it <= 600
 type SlideMicrons = Int where 1200 <= it <= 2500
 
+// Returns the shortest length that holds so many dots.
+fn length_of(dots: Int, dpi: Dpi) -> Length { Length { microns: (dots * 25_400).ceil_div(dpi) } }
+
+// The size, the pitch and the overlap are in dots.
+fn request_for(
+  size: Card,
+  dpi: Dpi,
+  line: Length,
+  pitch: Int,
+  slide: Length,
+  overlap: Size = 0,
+) -> Request {
+  Request {
+    size: CardSize { width: length_of(size.width, dpi), height: length_of(size.height, dpi) },
+    line,
+    dpi,
+    pitch: length_of(pitch, dpi),
+    slide,
+    overlap: LengthOrZero { microns: overlap * 25_400 / dpi },
+  }
+}
+
 // At 254 dpi, a dot is a tenth of a millimeter.
 fn design_of(drawings: [Drawing], line: LineMicrons, slide: SlideMicrons = 2000) -> Design {
-  request = Request {
-    size: CardSize { width: Length { microns: 4100 }, height: Length { microns: 600 } },
-    line: Length { microns: line },
-    dpi: 254,
-    pitch: Length { microns: 1200 },
-    slide: Length { microns: slide },
-  }
-
+  request = request_for(card, 254, Length { microns: line }, 12, Length { microns: slide })
   Design(request, drawings)
 }
 
 fn drawing_of(triangle: Triangle) -> Drawing {
   (a, b, c, ink) = triangle
-  shape = Shape {
-    outlines: [sketches.polygon([vec2(F64(a), 0.0), vec2(F64(b), 6.0), vec2(F64(c), 6.0)])],
-    color: ink.color,
-    rule: :nonzero,
-  }
-
-  Drawing { canvas: Canvas(vec2(0.0, 0.0), vec2(41.0, 6.0), card), shapes: [shape] }
+  outline = polygon([vec2(F64(a), 0.0), vec2(F64(b), 6.0), vec2(F64(c), 6.0)])
+  drawing_on(card, [shape([outline], ink)])
 }
 
 // Reads a sheet back from its SVG, dot for dot.
@@ -87,13 +97,8 @@ type Side = Int where 1 <= it <= 300
 
 // Checks that a printer puts every edge of both sheets on its own grid, to half a nanometer.
 fn check_true_size(dpi: Dpi, width: Int, height: Int, slide: Int, line: Length) {
-  [across, down, moved] = [width, height, slide].map(dots => Length {
-    microns: (dots * 25_400).ceil_div(dpi),
-  }) else panic("there are three")
-
-  size = CardSize { width: across, height: down }
-  request = Request { size, line, dpi, pitch: across, slide: moved }
-  blank = Drawing { canvas: Canvas(vec2(0.0, 0.0), vec2(1.0, 1.0), card), shapes: [] }
+  request = request_for(Card { width, height }, dpi, line, width, length_of(slide, dpi))
+  blank = drawing_on(Card { width: 1, height: 1 }, [])
   made = Design(request, [blank, blank])
   expect made.card == Card { width, height }
 
@@ -225,20 +230,13 @@ fn printed_page(page: Str) -> List<Text> {
 }
 
 // At 25 dpi, a dot is 1.016 mm, and 3 mm takes three.
-fn at_25_dpi(dots: Int) -> Length { Length { microns: dots * 1016 } }
+fn at_25_dpi(dots: Int) -> Length { length_of(dots, 25) }
 
 type LineDots = Int where 1 <= it <= 4
 type Extra = Int where 0 <= it <= 8
 
 fn coarse_design(triangles: Triangles, line: LineDots, extra_pitch: Extra) -> Design {
-  request = Request {
-    size: CardSize { width: at_25_dpi(card.width), height: at_25_dpi(card.height) },
-    line: at_25_dpi(line),
-    dpi: 25,
-    pitch: at_25_dpi(2 * line + extra_pitch),
-    slide: at_25_dpi(16),
-  }
-
+  request = request_for(card, 25, at_25_dpi(line), 2 * line + extra_pitch, at_25_dpi(16))
   Design(request, triangles.map(drawing_of))
 }
 
@@ -301,7 +299,7 @@ test "a page has the very pieces that are printed without one, and their marks" 
   made = coarse_design(triangles, line, extra_pitch)
   pages = lay_out(made.plan(), Batch {
     page: PageSize { width: at_25_dpi(170), height: at_25_dpi(75) },
-    margin: units.LengthOrZero { microns: margin * at_25_dpi(1).microns },
+    margin: LengthOrZero { microns: margin * at_25_dpi(1).microns },
     copies: 1 + extra_copies,
   })
 
@@ -320,7 +318,7 @@ test "a page has the very pieces that are printed without one, and their marks" 
 fn marked_pair(made: Design, step: Int) -> (List<Text>, List<Text>) {
   (width, height) = (overlay.width_of(made.plan()) + 4 * step, card.height + 4 * step)
   page = PageSize { width: at_25_dpi(width), height: at_25_dpi(height) }
-  pages = lay_out(made.plan(), Batch { page, margin: units.LengthOrZero { microns: 0 }, copies: 1 })
+  pages = lay_out(made.plan(), Batch { page, margin: LengthOrZero { microns: 0 }, copies: 1 })
   (printed_page(picture_page(made, pages)), printed_page(overlay_page(made, pages)))
 }
 
@@ -375,20 +373,9 @@ fn overlapping_design(
   extra_slide: Extra,
 ) -> Design {
   pitch = frames * (slit + 2 * overlap)
-  request = Request {
-    size: CardSize { width: at_25_dpi(card.width), height: at_25_dpi(card.height) },
-    line: at_25_dpi(slit),
-    dpi: 25,
-    pitch: at_25_dpi(pitch),
-    slide: at_25_dpi(pitch + extra_slide),
-    overlap: units.LengthOrZero { microns: at_25_dpi(overlap).microns },
-  }
-
-  whole = [vec2(0.0, 0.0), vec2(41.0, 0.0), vec2(41.0, 6.0), vec2(0.0, 6.0)]
-  Design(request, inks.first_items(frames).map(ink => Drawing {
-    canvas: Canvas(vec2(0.0, 0.0), vec2(41.0, 6.0), card),
-    shapes: [Shape { outlines: [sketches.polygon(whole)], color: ink.color, rule: :nonzero }],
-  }))
+  request = request_for(card, 25, at_25_dpi(slit), pitch, at_25_dpi(pitch + extra_slide), overlap)
+  whole = sketches.rectangle(0.0, 0.0, 41.0, 6.0)
+  Design(request, inks.first_items(frames).map(ink => drawing_on(card, [shape([whole], ink)])))
 }
 
 test "the slits show just one frame while the overlay is off by up to the overlap, and no further" (

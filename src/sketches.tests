@@ -1,7 +1,9 @@
-// Small pictures for tests, written with a character for each dot.
-import ./drawing { Outline, Point }
+// Small pictures for tests, written with a character for each dot or built from plain shapes.
+import vectors { vec2 }
+import ./drawing { Canvas, Drawing, FillRule, Outline, Point, Shape }
 import ./edges { Edge }
 import ./raster { Color, Line, Raster }
+import ./units { Card }
 
 pub table Ink | mark: u8 | color: Color {
   white       | '.'      | 0xffffff
@@ -44,4 +46,17 @@ pub fn polygon(corners: [Point]) -> Outline {
     from: corners[at],
     to: corners[(at + 1) % corners.size],
   })
+}
+
+pub fn rectangle(left: F64, top: F64, right: F64, bottom: F64) -> Outline {
+  polygon([vec2(left, top), vec2(right, top), vec2(right, bottom), vec2(left, bottom)])
+}
+
+pub fn shape(outlines: List<Outline>, ink: Ink, rule: FillRule = :nonzero) -> Shape {
+  Shape { outlines, color: ink.color, rule }
+}
+
+// Returns a drawing whose canvas is the whole card.
+pub fn drawing_on(card: Card, shapes: List<Shape>) -> Drawing {
+  Drawing { canvas: Canvas(vec2(0.0, 0.0), vec2(F64(card.width), F64(card.height)), card), shapes }
 }

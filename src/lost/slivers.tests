@@ -1,40 +1,28 @@
 import vectors { vec2 }
 import /src/drawing { FillRule }
-import /src/sketches { Ink, polygon }
+import /src/sketches { Ink, drawing_on, polygon, rectangle, shape }
 import /src/units { Card }
 
 const card = Card { width: 20, height: 10 }
 
-fn square(left: F64, top: F64, side: F64) -> Outline {
-  (right, bottom) = (left + side, top + side)
-  polygon([vec2(left, top), vec2(right, top), vec2(right, bottom), vec2(left, bottom)])
-}
-
-fn shape(outlines: List<Outline>, ink: Ink) -> Shape {
-  Shape { outlines, color: ink.color, rule: :evenodd }
-}
-
-fn drawing_of(shapes: List<Shape>) -> Drawing {
-  Drawing { canvas: Canvas(vec2(0.0, 0.0), vec2(20.0, 10.0), card), shapes }
-}
-
 fn found_in(shapes: List<Shape>) -> Set<Text> {
-  drawn = drawing_of(shapes)
+  drawn = drawing_on(card, shapes)
   Set.of(find(drawn, drawn.render(card)).map(area => {
     "{area.across.start}..{area.across.end} {area.down.start}..{area.down.end}"
   }))
 }
 
-const outer = square(1.8, 1.8, 6.4)
-const inner = square(2.0, 2.0, 6.0)
+const outer = rectangle(1.8, 1.8, 8.2, 8.2)
+const inner = rectangle(2.0, 2.0, 8.0, 8.0)
 
 test "a hairline that's left around a later shape is found" {
-  expect found_in([shape([outer], :red), shape([inner], each(Ink.white, Ink.black))])
-    .has("1..9 1..9")
+  cover = shape([inner], each(Ink.white, Ink.black), :evenodd)
+  expect found_in([shape([outer], :red, :evenodd), cover]).has("1..9 1..9")
 }
 
 test "a hairline ring is found, even as part of a larger shape" {
-  expect found_in([shape([square(12.0, 2.0, 6.0), outer, inner], :black)]).has("1..9 1..9")
+  expect found_in([shape([rectangle(12.0, 2.0, 18.0, 8.0), outer, inner], :black, :evenodd)])
+    .has("1..9 1..9")
 }
 
 type Place = Int where -2 <= it <= 20
@@ -44,7 +32,9 @@ test "squares of whole dots leave no sliver, however they hide each other" (
   shapes: List<(List<(Place, Place, Side)>, Ink, FillRule)>,
 ) {
   drawn = shapes.map(((squares, ink, rule)) => Shape {
-    outlines: squares.map(((x, y, side)) => square(F64(x), F64(y), F64(side))),
+    outlines: squares.map(
+      ((x, y, side)) => rectangle(F64(x), F64(y), F64(x + side), F64(y + side))
+    ),
     color: ink.color,
     rule,
   })
@@ -56,7 +46,7 @@ test "the color at a dot's center is the one that it's rendered in" (
   shapes: List<(List<List<(Place, Place)>>, Ink, FillRule)>,
 ) {
   // The small shift keeps every edge off the dots' centers.
-  drawn = drawing_of(shapes.map(((outlines, ink, rule)) => Shape {
+  drawn = drawing_on(card, shapes.map(((outlines, ink, rule)) => Shape {
     outlines: outlines.map(points => polygon(points.map(((x, y)) => vec2(F64(x) + 0.001, F64(y))))),
     color: ink.color,
     rule,
