@@ -1,6 +1,6 @@
 #!/bin/sh
-# Frames of 4,000 level lines. Each takes a second or two, or half a minute if painting a line costs
-# as much as all those before it.
+# Times the filling of shapes, on frames of 4,000 level lines. Each takes a second or two, or half a
+# minute if painting a line costs as much as all those before it.
 set -eu
 
 check() {

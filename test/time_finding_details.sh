@@ -1,6 +1,6 @@
 #!/bin/sh
-# Frames of very many shapes. Each takes a few seconds, or minutes if a shape costs as much as all
-# the others.
+# Times the search for lost details, on frames of very many shapes. Each takes a few seconds, or
+# minutes if a shape costs as much as all the others.
 set -eu
 
 # Reads a frame's shapes, for a page of the size that's given.
