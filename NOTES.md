@@ -28,10 +28,8 @@
   frame is, is the sum of its differences from the two of them.
 - Widths of strip are compared by the number of dots in the details that they'd lose with no overlap.
 - What's left at the card's right edge after the last whole strip stays blank.
-- Lengths go up to 1000 mm, in steps of a thousandth.
 - A run replaces the four sheets in its folder. All are written before any is put in place, so a full
   disk leaves the old set. A kill can leave hidden, unfinished copies, which the next run clears.
-  They're put in place one after another, so a kill in that instant can leave old sheets beside new.
 - The exit code is 2 for a bad option or frame, and 3 if the sheets can't be saved.
 
 ### Reading frames
@@ -75,8 +73,6 @@
 - The report's Overlay line gives a slit between two bars, and a bar between two slits.
 - The pitch that a refusal names is the first that's found to allow the whole overlap. It's just long
   enough for its strips, to a thousandth of a millimeter, and may be shorter than the one given.
-- If the card is a whole number of pitches wide, the overlay ends at its right edge when it's shut.
-  Mounted too far left, it leaves that much of the last strip bare beside it, with or without overlap.
 
 ### With `--page`
 - The page is rounded down to whole dots, and the margin up. A *step* is 3 mm or `--line`, whichever
