@@ -28,7 +28,7 @@ test "neighbors are found again after each drop" {
   expect cut_to(6, bars([0, 2, 4, 6, 14, 16, 19, 9])).dropped == [2, 5]
 }
 
-test "matches a simple model" (lengths: List<Reach>, wanted: Reach) {
+test "the frames that are dropped match a simple model" (lengths: List<Reach>, wanted: Reach) {
   count = min(wanted, lengths.size)
   reel = cut_to(count, bars(lengths))
   expect (reel.kept, reel.dropped)
@@ -46,7 +46,11 @@ fn moving_bars(length: Int, excesses: [Int]) -> Differences {
   }))
 }
 
-test "so do frames that are near the limit of 1%" (seed: u32, extra: Reach, room: Reach) {
+test "drops match the model when frames are near the limit of 1%" (
+  seed: u32,
+  extra: Reach,
+  room: Reach,
+) {
   var rng = random.new(seed)
   excesses = List.filled_by(room + extra + 1, _ => rng.below(5))
   reel = cut_to(room, moving_bars(100, excesses))
