@@ -227,6 +227,21 @@ pub fn lay_out(plan: Plan, batch: Batch) -> Layout {
     }
   }
 
+  // The page is the one that was asked for, lying the better way, unless no overlay fits on it.
+  spec picture = Piece(plan.card, plan.request.line, plan.request.dpi)
+  spec film = Piece { ..picture, width: overlay.width_of(plan) }
+  claim succeeds
+    == (room(batch, plan.request.dpi, film) > 0 or room_turned(batch, plan.request.dpi, film) > 0)
+  spec swapped = PageSize { width: batch.page.height, height: batch.page.width }
+  claim if succeeds {
+    result.overlays.batch
+      == if is_better_turned(batch, plan.request.dpi, picture, film) {
+        Batch { ..batch, page: swapped }
+      } else {
+        batch
+      }
+  }
+
   dpi = plan.request.dpi
   Layout(batch, dpi, Piece(plan.card, plan.request.line, dpi), overlay.width_of(plan))
 }
